@@ -1,0 +1,29 @@
+// These tests run the real main on a simulated machine.
+import server/scenarios { CommandResult, run_command }
+
+const triangle = "from,to,rise_m\nA,B,1.0000\nB,C,0.5000\nA,C,1.4960\n"
+
+fn with_tool(scene: fn()) {
+  scenarios.run(main, autostart: false, files: [("in.csv", triangle)], scene)
+}
+
+fn refusal(exit_code: u8, message: Str) -> CommandResult {
+  CommandResult { exit_code, stderr: "harbor-loops: {message}\n" }
+}
+
+test "a file and standard input are read alike" with scenarios {
+  with_tool(() => {
+    expect run_command("in.csv") == CommandResult { stdout: "3 measurements, 3 marks\n" }
+    expect run_command("", input: triangle) == run_command("in.csv")
+  })
+}
+
+test "input that can't be used is refused with the reason" with scenarios {
+  with_tool(() => {
+    expect run_command("x") == refusal(2, "\"x\": no such file or folder")
+    expect run_command("", input: "{triangle}C,C,0\n")
+      == refusal(1, "line 5: a measurement must join two different marks")
+    expect run_command("", input: "{triangle}C,D\n")
+      == refusal(1, "a row has a different number of cells than the header, on line 5")
+  })
+}

@@ -1,0 +1,64 @@
+// A survey's marks and measurements, and how they're read from CSV.
+import csv
+import unicode
+
+// Four places make its `units` whole tenths of a millimeter.
+pub type Meters = Decimal(4)
+
+// One measurement: the mark `to` is higher than the mark `from` by `rise` tenths of a millimeter.
+// Marks are positions in `Survey.marks`, and `line` is where the file gives the measurement.
+pub data Run { from: Size, to: Size, rise: Int, line: Size }
+
+// Marks and runs are both in the order in which the file first mentions them.
+pub data Survey { marks: List<Text>, runs: List<Run> }
+
+pub table Mistake | message: Str {
+  missing_column  | "the header must name the columns from, to and rise_m"
+  no_runs         | "there are no measurements below the header"
+  blank_name      | "a mark has no name"
+  unprintable     | "a mark's name has a control character"
+  same_mark       | "a measurement must join two different marks"
+  bad_rise        | "rise_m must be a number of meters with at most 4 decimals, such as -1.2045"
+}
+
+pub data BadLine { line: Size, mistake: Mistake }
+
+// Reads CSV that has the columns from, to and rise_m, in any order and among any others.
+pub fn parse(text: Str) -> Survey {
+  var rows = csv.named_reader(text, ',')
+  rows.rename_columns(name => name.trim().lower_ascii())
+  from_column = column(rows, "from")
+  to_column = column(rows, "to")
+  rise_column = column(rows, "rise_m")
+
+  var marks = Map<Text, Size>(), runs = List<Run>()
+  while rows.next() {
+    line = rows.line
+    from = mark_number(edit marks, mark_name(rows.row[from_column], line))
+    to = mark_number(edit marks, mark_name(rows.row[to_column], line))
+    if from == to { fail BadLine { line, mistake: :same_mark } }
+    rise = Meters.read(rows.row[rise_column].trim()) else fail BadLine { line, mistake: :bad_rise }
+    runs.push(Run { from, to, rise: rise.units, line })
+  }
+
+  if runs.is_empty() { fail BadLine { line: rows.line, mistake: :no_runs } }
+  Survey { marks: marks.keys(), runs }
+}
+
+fn column(rows: csv.Reader, name: Str) -> Size {
+  rows.names.find_where(heading => heading == name)
+    else fail BadLine { line: rows.line, mistake: :missing_column }
+}
+
+// An accent can be encoded in two ways that look alike, and mustn't split a mark in two.
+fn mark_name(cell: Str, line: Size) -> Text {
+  name = unicode.nfc(unicode.trim(cell))
+  if name.is_empty() { fail BadLine { line, mistake: :blank_name } }
+  if name.chars.any(c => c.is_unsafe_to_print()) { fail BadLine { line, mistake: :unprintable } }
+  name
+}
+
+fn mark_number(edit marks: Map<Text, Size>, name: Str) -> Size {
+  next = marks.size
+  marks.get_or_insert(name, next)
+}

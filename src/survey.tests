@@ -1,0 +1,41 @@
+fn parse_rows(rows: Str) -> Survey { parse("from,to,rise_m\n{rows}") }
+
+test "marks are numbered as they appear, and runs keep their lines" {
+  expect parse_rows("BM1,Gauge,1.2045\n\nGauge,BM2,-0.0001\n") == Survey {
+    marks: ["BM1", "Gauge", "BM2"],
+    runs: [Run { from: 0, to: 1, rise: 12045, line: 2 }, Run { from: 1, to: 2, rise: -1, line: 4 }],
+  }
+}
+
+test "a spreadsheet's export is read, whatever its other columns" {
+  expect parse("\u{feff}Crew, Rise_m ,To,From\r\nAnn, +2 ,\"Pier, east\", BM1 \r\n")
+    == Survey { marks: ["BM1", "Pier, east"], runs: [Run { from: 0, to: 1, rise: 20000, line: 2 }] }
+}
+
+test "an accent names the same mark however it's encoded" {
+  expect parse_rows("M\u{f4}le,A,1\nA,Mo\u{302}le,-1").marks == ["M\u{f4}le", "A"]
+}
+
+test "any rise is read exactly" (rise: Int) {
+  size = i128(rise).abs()
+  sign = if rise < 0 { "-" } else { "" }
+  expect parse_rows("A,B,{sign}{size / 10000}.{Int(size % 10000).zero_pad(4)}").runs[0].rise == rise
+}
+
+test "a rise that can't be held exactly is refused" {
+  rise = each("1.00005", "", "high", "1.2m", "1 200", "NaN", "999999999999999999")
+  expect parse_rows("A,B,1\nB,C,{rise}") fails BadLine { line: 3, mistake: :bad_rise }
+}
+
+test "other mistakes are refused by their line" {
+  expect parse("A,B,1\n") fails BadLine { line: 1, mistake: :missing_column }
+  expect parse("") fails BadLine { line: 1, mistake: :missing_column }
+  expect parse_rows("") fails BadLine { line: 1, mistake: :no_runs }
+  expect parse_rows("A, ,1") fails BadLine { line: 2, mistake: :blank_name }
+  expect parse_rows("A,B\u{1b}C,1") fails BadLine { line: 2, mistake: :unprintable }
+  expect parse_rows("A,A ,0") fails BadLine { line: 2, mistake: :same_mark }
+}
+
+test "a decimal comma isn't taken for the end of the rise" {
+  expect parse_rows("A,B,1,2045") fails csv.ParseError { line: 2, kind: :wrong_cell_count }
+}
