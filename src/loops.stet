@@ -1,0 +1,84 @@
+// Walks along measured runs, and how far a closed one fails to come back to its starting height.
+import ./survey { Run }
+
+// One run of a walk, by its position in the survey's runs.
+pub data Step { run: Size, is_forward: Bool }
+
+pub fn Step.start(self, runs: [Run]) -> Size {
+  if @is_forward { runs[@run].from } else { runs[@run].to }
+}
+
+pub fn Step.end(self, runs: [Run]) -> Size {
+  if @is_forward { runs[@run].to } else { runs[@run].from }
+}
+
+pub fn Step.reversed(self) -> Step { Step { run: @run, is_forward: not @is_forward } }
+
+// Whether each step starts where the one before it ended, and the last returns to the start.
+pub fn is_closed(steps: [Step], runs: [Run]) -> Bool {
+  if steps.is_empty() or steps.any(step => step.run >= runs.size) { return false }
+  for at in 1..steps.size {
+    if steps[at].start(runs) != steps[at - 1].end(runs) { return false }
+  }
+
+  steps[0].start(runs) == steps[steps.size - 1].end(runs)
+}
+
+pub spec fn signed_rise(step: Step, runs: [Run]) -> Int {
+  run = runs.get(step.run) else return 0
+  if step.is_forward { run.rise } else { -run.rise }
+}
+
+// The height gained along the steps, in tenths of a millimeter. Around a loop, that's its error.
+// An i128 holds the sum of any rises that the file can give.
+pub fn misclosure(steps: [Step], runs: [Run]) -> i128 {
+  require steps.all(step => step.run < runs.size)
+  claim result == steps.sum(step => signed_rise(step, runs))
+  claim never panics
+
+  var total: i128 = 0
+  for step in steps {
+    rise = i128(runs[step.run].rise)
+    total += if step.is_forward { rise } else { -rise }
+  }
+
+  total
+}
+
+// A crew is never sent back over faultless work: if a loop's measurements agree with any heights
+// of its marks, it has no error.
+pub proof fn faultless_loop_closes(steps: [Step], runs: [Run], heights: [Int]) {
+  require is_closed(steps, runs)
+  require every step in steps { is_faultless(runs[step.run], heights) }
+  claim misclosure(steps, runs) == 0
+
+  rises_telescope(steps, runs, heights, steps.size)
+}
+
+proof fn rises_telescope(steps: [Step], runs: [Run], heights: [Int], count: Int) {
+  require 1 <= count <= steps.size
+  require every step in steps {
+    step.run < runs.size and is_faultless(runs[step.run], heights)
+  }
+
+  require every at in 1..steps.size { steps[at].start(runs) == steps[at - 1].end(runs) }
+  claim steps[..count].sum(step => signed_rise(step, runs))
+    == heights[steps[count - 1].end(runs)] - heights[steps[0].start(runs)]
+
+  if count > 1 { rises_telescope(steps, runs, heights, count - 1) }
+}
+
+spec fn is_faultless(run: Run, heights: [Int]) -> Bool {
+  run.from < heights.size
+    and run.to < heights.size
+    and run.rise == heights[run.to] - heights[run.from]
+}
+
+// How far a loop may fail to close, in either direction, in tenths of a millimeter.
+pub type Tolerance = Int where it >= 0
+
+pub fn is_within(error: i128, tolerance: Tolerance) -> Bool {
+  claim result == (error <= tolerance and -error <= tolerance)
+
+  -tolerance <= error <= tolerance
+}
