@@ -1,5 +1,5 @@
 // Walks along measured runs, and how far a closed one fails to come back to its starting height.
-import ./survey { Run }
+import ./survey { Run, Survey }
 
 // One run of a walk, by its position in the survey's runs.
 pub data Step { run: Size, is_forward: Bool }
@@ -13,6 +13,20 @@ pub fn Step.end(self, runs: [Run]) -> Size {
 }
 
 pub fn Step.reversed(self) -> Step { Step { run: @run, is_forward: not @is_forward } }
+
+// For each mark, the steps that leave it.
+pub fn exits(survey: Survey) -> List<List<Step>> {
+  var by_mark = List.filled(survey.marks.size, List<Step>())
+  for index, run in survey.runs {
+    by_mark[run.from].push(Step { run: index, is_forward: true })
+    by_mark[run.to].push(Step { run: index, is_forward: false })
+  }
+
+  by_mark
+}
+
+// The steps of a closed walk that visits no mark twice.
+pub type Loop = List<Step>
 
 // Whether each step starts where the one before it ended, and the last returns to the start.
 pub fn is_closed(steps: [Step], runs: [Run]) -> Bool {

@@ -1,0 +1,41 @@
+import ./model
+
+fn run_set(steps: [Step]) -> Int { steps.sum(step => 1 << step.run) }
+
+fn runs_of_loops(rows: Str) -> List<List<Size>> {
+  shortest_loops(model.survey_from(rows)).map(steps => steps.map(step => step.run))
+}
+
+test "the loops are those that trying every set of runs would choose" (sample: model.Sample) {
+  survey = model.survey_of(sample)
+  chosen = shortest_loops(survey)
+  expect chosen.map(steps => run_set(steps)).sorted() == model.short_loops(survey.runs).sorted()
+  expect chosen.map(steps => -steps.size).is_sorted()
+  for steps in chosen {
+    expect loops.is_closed(steps, survey.runs)
+    expect model.error_around(survey.runs, run_set(steps))
+      == Int(loops.misclosure(steps, survey.runs))
+  }
+}
+
+test "a tie across a ring makes two short loops, and not the ring" {
+  expect runs_of_loops("A,B,0 B,C,0 C,D,0 D,E,0 E,A,0 A,C,0") == [[2, 3, 4, 5], [0, 1, 5]]
+}
+
+test "repeats of a measurement are each compared with the first" {
+  expect runs_of_loops("A,B,0 B,A,0 A,B,0") == [[0, 1], [0, 2]]
+}
+
+test "a chain has no loops" { expect runs_of_loops("A,B,0 B,C,0 D,E,0") == [] }
+
+test "a grid's loops are its squares, and the way around its hole" {
+  var rows = List<Text>()
+  for x in 0..9 {
+    for y in 0..8 {
+      if 3 <= x <= 5 and 2 <= y <= 5 { continue }
+      rows.extend(["{x}-{y},{x}-{y + 1},0", "{y}-{x},{y + 1}-{x},0"])
+    }
+  }
+
+  expect runs_of_loops(rows.join(" ")).map(runs => runs.size) == [16] + List.filled(48, 4)
+}

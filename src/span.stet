@@ -1,0 +1,50 @@
+// Decides whether a loop is independent of those chosen so far, by Gaussian elimination modulo 2.
+import bitset { BitSet }
+import graph
+import ./loops { Step }
+import ./survey { Survey }
+
+// Each run has a residue. A loop can be made from the chosen loops exactly when the residues of its
+// runs cancel.
+pub type Span {
+  residues: List<BitSet>,
+
+  // The runs whose residues aren't empty. Each loop that's still independent has one of them.
+  pub readonly open_runs: List<Size>,
+}
+
+// Starts with no loop chosen: each run outside a spanning forest gets a bit of its own.
+pub fn Span.new(survey: Survey) -> Span {
+  var forest = graph.UnionFind.new(), span = Span { residues: [], open_runs: [] }
+  for index, run in survey.runs {
+    var residue = BitSet.new()
+    if not forest.union(run.from, run.to) {
+      residue.add(span.open_runs.size)
+      span.open_runs.push(index)
+    }
+
+    span.residues.push(residue)
+  }
+
+  span
+}
+
+fn Span.residue(self, steps: [Step]) -> BitSet {
+  var residue = BitSet.new()
+  for step in steps { residue.toggle_all(@residues[step.run]) }
+  residue
+}
+
+pub fn Span.is_independent(self, steps: [Step]) -> Bool { not @residue(steps).is_empty() }
+
+// Chooses the loop if it's independent, and returns whether it was.
+pub fn Span.add(edit self, steps: [Step]) -> Bool {
+  residue = @residue(steps)
+  pivot = residue.last() else return false
+  for run in @open_runs {
+    if @residues[run].has(pivot) { @residues[run].toggle_all(residue) }
+  }
+
+  @open_runs.retain(run => not @residues[run].is_empty())
+  true
+}
