@@ -61,3 +61,13 @@ pub fn short_loops(runs: [Run]) -> List<Int> {
 
   chosen
 }
+
+pub fn network_count(survey: Survey) -> Int {
+  var names = List.filled_by(survey.marks.size, mark => mark)
+  for run in survey.runs {
+    (kept, dropped) = (names[run.from], names[run.to])
+    names = names.map(name => if name == dropped { kept } else { name })
+  }
+
+  Set.of(names).size
+}

@@ -1,0 +1,116 @@
+// What a survey's loops say about its measurements.
+import graph
+import ./basis
+import ./loops { Loop, Tolerance }
+import ./survey { Survey }
+
+// A loop with its error, in tenths of a millimeter.
+pub data Closure { steps: Loop, error: i128, passes: Bool }
+
+pub data Findings {
+  tolerance: Tolerance,
+  network_count: Size,
+
+  // The largest loop is first.
+  closures: List<Closure>,
+
+  // For each run, the positions in `closures` of the loops that it's on.
+  loops_of_run: List<Set<Size>>,
+}
+
+pub fn examine(survey: Survey, tolerance: Tolerance) -> Findings {
+  claim every closure in result.closures { is_exact(closure, survey, tolerance) }
+  claim result.closures.size == survey.runs.size - survey.marks.size + result.network_count
+  claim every run in 0..survey.runs.size {
+    result.is_dangling(run) == every closure in result.closures { not is_on(run, closure) }
+  }
+
+  closures = close_loops(survey, tolerance)
+  network_count = count_networks(survey)
+  if closures.size != survey.runs.size - survey.marks.size + network_count {
+    panic("the loop count is measurements minus marks plus networks")
+  }
+
+  loops_of_run = index_by_run(closures, survey.runs.size)
+  Findings { tolerance, network_count, closures, loops_of_run }
+}
+
+// Whether nothing checks this run.
+pub fn Findings.is_dangling(self, run: Size) -> Bool { @loops_of_run[run].is_empty() }
+
+pub fn Findings.dangling_count(self) -> Size { @loops_of_run.count(found => found.is_empty()) }
+
+pub fn Findings.failing_count(self) -> Size { @closures.count(closure => not closure.passes) }
+
+spec fn is_exact(closure: Closure, survey: Survey, tolerance: Int) -> Bool {
+  closure.error == closure.steps.sum(step => loops.signed_rise(step, survey.runs))
+    and closure.passes == (-tolerance <= closure.error <= tolerance)
+}
+
+spec fn is_on(run: Int, closure: Closure) -> Bool {
+  any step in closure.steps { step.run == run }
+}
+
+fn close_loops(survey: Survey, tolerance: Tolerance) -> List<Closure> {
+  claim every closure in result { is_exact(closure, survey, tolerance) }
+
+  var closures = List<Closure>()
+  for steps in take basis.shortest_loops(survey) {
+    if not loops.is_closed(steps, survey.runs) { panic("a chosen loop is closed") }
+    error = loops.misclosure(steps, survey.runs)
+    closures.push(Closure { steps, error, passes: loops.is_within(error, tolerance) })
+  }
+
+  closures
+}
+
+fn count_networks(survey: Survey) -> Size {
+  exits = loops.exits(survey)
+  neighbors = exits.map(steps => steps.map(step => Int(step.end(survey.runs))))
+  graph.Graph.of_lists(neighbors).connected_components().count
+}
+
+fn index_by_run(closures: [Closure], run_count: Size) -> List<Set<Size>> {
+  claim result.size == run_count
+  claim every run in 0..run_count {
+    every at: Size {
+      result[run].has(at) == (at < closures.size and is_on(run, closures[at]))
+    }
+  }
+
+  var by_run = List.filled(run_count, Set<Size>())
+  for at, closure in closures {
+    invariant by_run.size == run_count
+    invariant every run in 0..run_count {
+      every other: Size {
+        by_run[run].has(other) == (other < at and is_on(run, closures[other]))
+      }
+    }
+
+    add_loop(edit by_run, closure, at)
+  }
+
+  by_run
+}
+
+fn add_loop(edit by_run: List<Set<Size>>, closure: Closure, position: Size) {
+  claim by_run.size == (old by_run).size
+  claim every run in 0..by_run.size {
+    every at: Size {
+      by_run[run].has(at) == ((old by_run)[run].has(at) or (at == position and is_on(run, closure)))
+    }
+  }
+
+  for done, step in closure.steps {
+    invariant by_run.size == (old by_run).size
+    invariant every run in 0..by_run.size {
+      every at: Size {
+        by_run[run].has(at)
+          == ((old by_run)[run].has(at)
+            or (at == position and any earlier in closure.steps[..done] { earlier.run == run }))
+      }
+    }
+
+    by_run[step.run].add(position)
+  }
+}
