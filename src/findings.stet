@@ -3,6 +3,7 @@ import graph
 import ./basis
 import ./loops { Loop, Tolerance }
 import ./survey { Survey }
+import ./suspects
 
 // A loop with its error, in tenths of a millimeter.
 pub data Closure { steps: Loop, error: i128, passes: Bool }
@@ -16,6 +17,7 @@ pub data Findings {
 
   // For each run, the positions in `closures` of the loops that it's on.
   loops_of_run: List<Set<Size>>,
+  suspects: List<suspects.Group>,
 }
 
 pub fn examine(survey: Survey, tolerance: Tolerance) -> Findings {
@@ -25,6 +27,23 @@ pub fn examine(survey: Survey, tolerance: Tolerance) -> Findings {
     result.is_dangling(run) == every closure in result.closures { not is_on(run, closure) }
   }
 
+  // Two runs are in one group of suspects exactly when no loop tells them apart.
+  claim every group in result.suspects {
+    every run in group {
+      every other in 0..survey.runs.size {
+        group.has(other) == are_alike(run, other, result.closures)
+      }
+    }
+  }
+
+  // Nobody is blamed when all is well, or for a loop that they had no part in.
+  claim if result.closures.all(closure => closure.passes) { result.suspects.is_empty() }
+  claim every group in result.suspects {
+    every run in group {
+      every closure in result.closures { closure.passes or is_on(run, closure) }
+    }
+  }
+
   closures = close_loops(survey, tolerance)
   network_count = count_networks(survey)
   if closures.size != survey.runs.size - survey.marks.size + network_count {
@@ -32,7 +51,8 @@ pub fn examine(survey: Survey, tolerance: Tolerance) -> Findings {
   }
 
   loops_of_run = index_by_run(closures, survey.runs.size)
-  Findings { tolerance, network_count, closures, loops_of_run }
+  groups = suspects.find(survey, tolerance, loops_of_run, failing_loops(closures))
+  Findings { tolerance, network_count, closures, loops_of_run, suspects: groups }
 }
 
 // Whether nothing checks this run.
@@ -51,6 +71,10 @@ spec fn is_on(run: Int, closure: Closure) -> Bool {
   any step in closure.steps { step.run == run }
 }
 
+spec fn are_alike(run: Int, other: Int, closures: [Closure]) -> Bool {
+  every closure in closures { is_on(run, closure) == is_on(other, closure) }
+}
+
 fn close_loops(survey: Survey, tolerance: Tolerance) -> List<Closure> {
   claim every closure in result { is_exact(closure, survey, tolerance) }
 
@@ -62,6 +86,19 @@ fn close_loops(survey: Survey, tolerance: Tolerance) -> List<Closure> {
   }
 
   closures
+}
+
+fn failing_loops(closures: [Closure]) -> Set<Size> {
+  claim every at: Size {
+    result.has(at) == (at < closures.size and not closures[at].passes)
+  }
+
+  var failing = Set<Size>()
+  for at, closure in closures {
+    if not closure.passes { failing.add(at) }
+  }
+
+  failing
 }
 
 fn count_networks(survey: Survey) -> Size {

@@ -71,3 +71,17 @@ pub fn network_count(survey: Survey) -> Int {
 
   Set.of(names).size
 }
+
+fn all_pass(runs: [Run], tolerance: Int) -> Bool {
+  short_loops(runs).all(set => error_around(runs, set) is some(error) and error.abs() <= tolerance)
+}
+
+pub fn suspects(runs: [Run], tolerance: Int) -> List<Size> {
+  var found = List<Size>()
+  if all_pass(runs, tolerance) { return found }
+  for at in 0..runs.size {
+    if all_pass(runs[..at] + runs[at + 1..], tolerance) { found.push(at) }
+  }
+
+  found
+}

@@ -1,0 +1,68 @@
+import random
+import ./findings
+import ./model
+
+fn suspects_of(rows: Str) -> List<Group> { findings.examine(model.survey_from(rows), 30).suspects }
+
+test "a bad run between two loops is singled out" {
+  expect suspects_of("A,B,0 B,C,0 C,D,0 D,A,0 A,C,0.02") == [[4]]
+}
+
+test "the runs that only the failing loop has are suspected together" {
+  expect suspects_of("A,B,0.02 B,C,0 C,D,0 D,A,0 A,C,0 B,Gauge,1") == [[0, 1]]
+}
+
+test "runs that don't touch are together if every loop has both or neither" {
+  expect suspects_of("A,B,0 A,B,0 B,C,0.02 C,D,0 C,D,0 D,A,0") == [[2, 5]]
+}
+
+test "a loop that only just fails can have several groups of suspects" {
+  expect suspects_of("A,B,0.0035 B,C,0 C,D,0.002 D,A,0 A,C,0.0001") == [[0, 1]]
+  expect suspects_of("A,B,0.0035 B,C,0 C,D,-0.002 D,A,0 A,C,0.0001") == [[0, 1], [4]]
+}
+
+test "a shared run isn't blamed for two loops that fail for different reasons" {
+  expect suspects_of("A,B,0.02 B,C,0 C,D,0.05 D,A,0 A,C,0") == []
+}
+
+test "there's no suspect if all is well, or if two networks are both out" {
+  expect suspects_of("A,B,0.003 A,B,0 B,C,7") == []
+  expect suspects_of("A,B,0.02 A,B,0 C,D,0.02 C,D,0") == []
+}
+
+fn expect_model_suspects(survey: Survey, tolerance: Tolerance) {
+  groups = findings.examine(survey, tolerance).suspects
+  expected = model.suspects(survey.runs, tolerance)
+  expect groups.flat_map(group => group).sorted() == expected
+
+  all_loops = model.every_loop(survey.runs)
+  for group in groups {
+    for other in 0..survey.runs.size {
+      expect group.has(other)
+        == all_loops.all(set => model.has_run(set, other) == model.has_run(set, group[0]))
+    }
+  }
+}
+
+type SmallTolerance = Int where 0 <= it <= 6
+
+test "the suspects are the lines whose deletion clears the survey" (
+  sample: model.Sample,
+  tolerance: SmallTolerance,
+) {
+  expect_model_suspects(model.survey_of(sample), tolerance)
+}
+
+// Generated samples are often too small to have loops that share runs.
+test "the same holds for crowded surveys with a planted blunder" {
+  var rng = random.new(1)
+  for _ in 0..300 {
+    sample = List.filled_by(10, _ => {
+      model.Measurement { from: rng.below(7), offset: 1 + rng.below(6), rise: rng.below(3) - 1 }
+    })
+
+    var survey = model.survey_of(sample)
+    survey.runs[rng.below(10)].rise += rng.below(9)
+    expect_model_suspects(survey, 3)
+  }
+}
