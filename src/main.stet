@@ -1,18 +1,25 @@
-// harbor-loops [FILE]
+// harbor-loops [FILE] [--tolerance MM]
 //
 // Reads a survey's measurements, and says what it found.
 import cli
 import csv
 import io
 import system
+import ./findings
 import ./survey { Survey }
+import ./wording
+
+// One place makes its `units` whole tenths of a millimeter.
+type Millimeters = Decimal(1)
+type Tolerance = Millimeters where it >= 0, "can't be negative"
 
 // Checks a network of measured height differences.
 data Options {
-  file: cli.File?,  // CSV with the columns from, to and rise_m (default: standard input)
+  file: cli.File?,             // CSV with the columns from, to and rise_m (default: standard input)
+  tolerance: Tolerance = 3.0,  // how many millimeters a loop may fail to close by
 }
 
-Options is cli.Cli { file as "FILE" }
+Options is cli.Cli { file as "FILE", tolerance as "-t --tolerance MM" }
 
 table Trouble | exit_code: u8 {
   bad_input   | 1
@@ -40,7 +47,8 @@ fn read_survey(file: cli.File?) -> Survey {
 
 fn run(options: Options) {
   measured = read_survey(options.file)
-  io.write_stdout("{measured.runs.size} measurements, {measured.marks.size} marks\n") catch e {
+  found = findings.examine(measured, options.tolerance.units)
+  io.write_stdout("{wording.verdict(found)}\n") catch e {
     fail Failure { trouble: :output_lost, message: "{e}" }
   }
 }

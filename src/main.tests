@@ -13,7 +13,8 @@ fn refusal(exit_code: u8, message: Str) -> CommandResult {
 
 test "a file and standard input are read alike" with scenarios {
   with_tool(() => {
-    expect run_command("in.csv") == CommandResult { stdout: "3 measurements, 3 marks\n" }
+    expect run_command("in.csv")
+      == CommandResult { stdout: "1 of 1 loop is outside ±3.0 mm. 3 measurements are suspect.\n" }
     expect run_command("", input: triangle) == run_command("in.csv")
   })
 }
@@ -25,5 +26,13 @@ test "input that can't be used is refused with the reason" with scenarios {
       == refusal(1, "line 5: a measurement must join two different marks")
     expect run_command("", input: "{triangle}C,D\n")
       == refusal(1, "a row has a different number of cells than the header, on line 5")
+  })
+}
+
+test "the tolerance is in millimeters, to a tenth" with scenarios {
+  with_tool(() => {
+    expect run_command("in.csv -t 4").stdout == "Every loop closes within ±4.0 mm.\n"
+    expect run_command("in.csv --tolerance 3.9").stdout.contains("outside ±3.9 mm")
+    expect run_command("in.csv --tolerance {each("-1", "3.95", "wide")}").exit_code == 2
   })
 }

@@ -4,7 +4,7 @@ set -eu
 
 printf 'from,to,rise_m\nA,B,1.0000\nB,C,0.5000\nA,C,1.4960\n' > in.csv
 "$PROGRAM" in.csv > out
-grep -q '3 measurements, 3 marks' out
+grep -q '3 measurements are suspect' out
 
 "$PROGRAM" --help > out
 grep -q usage out

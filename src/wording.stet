@@ -1,0 +1,53 @@
+// The findings in words and figures.
+import ./findings { Findings }
+import ./survey { Survey }
+
+// An error in tenths of a millimeter, as in "+4.0 mm".
+pub fn signed_millimeters(tenths: i128) -> Text { "{sign(tenths)}{unsigned(tenths, 1)} mm" }
+
+// A rise in tenths of a millimeter, as in "+1.2045 m".
+pub fn signed_meters(tenths: i128) -> Text { "{sign(tenths)}{unsigned(tenths, 4)} m" }
+
+// A true minus sign, since a hyphen is easy to miss in small print.
+fn sign(value: i128) -> Str {
+  if value > 0 { "+" } else if value < 0 { "−" } else { "" }
+}
+
+fn unsigned(value: i128, places: Int) -> Text {
+  digits = value.abs().text().pad_start(places + 1, '0')
+  "{digits[..digits.size - places]}.{digits[digits.size - places..]}"
+}
+
+pub fn counts(survey: Survey, findings: Findings) -> Text {
+  runs = survey.runs.size.with_noun("measurement", "measurements")
+  marks = survey.marks.size.with_noun("mark", "marks")
+  networks = findings.network_count.with_noun("network", "networks")
+  "{runs} − {marks} + {networks} = {findings.closures.size.with_noun("loop", "loops")}"
+}
+
+pub fn verdict(findings: Findings) -> Text {
+  sentences = [about_loops(findings), about_suspects(findings), about_dangling(findings)]
+  sentences.filter_map(sentence => sentence).join(" ")
+}
+
+fn about_loops(findings: Findings) -> Text? {
+  if findings.closures.is_empty() { return "There are no loops." }
+  tolerance = "±{unsigned(findings.tolerance, 1)} mm"
+  failing = findings.failing_count()
+  if failing == 0 { return "Every loop closes within {tolerance}." }
+  all = findings.closures.size.with_noun("loop", "loops")
+  "{failing.with_commas()} of {all} {if failing == 1 { "is" } else { "are" }} outside {tolerance}."
+}
+
+fn about_suspects(findings: Findings) -> Text? {
+  if findings.failing_count() == 0 { return none }
+  count = findings.suspects.sum(group => group.size)
+  if count == 0 { return "No single measurement explains that." }
+  "{count.with_noun("measurement is", "measurements are")} suspect."
+}
+
+fn about_dangling(findings: Findings) -> Text? {
+  count = findings.dangling_count()
+  if count == 0 { return none }
+  "Nothing checks {count.with_noun("dangling run", "dangling runs")}."
+}
