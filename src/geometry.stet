@@ -75,6 +75,11 @@ pub fn Rect.grown(self, margin: F64) -> Rect {
   Rect { low: @low - vec2(margin, margin), high: @high + vec2(margin, margin) }
 }
 
+// A polygon that follows these arcs closely enough to tell its inside from its outside.
+pub fn outline(arcs: [Arc]) -> List<Point> {
+  arcs.flat_map(arc => arc.points(arc.length() / (1.0 + 8.0 * arc.bend.abs())))
+}
+
 // A polygon's area, which is positive if it runs clockwise on the page.
 pub fn signed_area(corners: [Point]) -> F64 {
   var twice = 0.0

@@ -1,0 +1,219 @@
+// A drawing in progress, which gives each new stretch of runs the shape that suits it best.
+import math { tau }
+import ./board { Board }
+import ./findings { Findings }
+import ./geometry { Arc, Point, Segment }
+import ./loops { Step }
+import ./shapes { Shape }
+import ./survey { Run, Survey }
+
+// These are on the same scale as a shape's own cost.
+const crossing_cost = 25.0
+const overlap_cost = 15.0
+
+pub type Sketch {
+  runs: [Run],
+  findings: read Findings,
+  pub readonly exits: List<List<Step>>,
+  pub readonly marks: List<Point?>,
+
+  // Each goes from its run's `from` mark to its `to` mark.
+  pub readonly arcs: List<Arc?>,
+
+  // The outlines of the loops that are finished, and the sides of their runs that they fill, each
+  // as the step that goes clockwise around the loop.
+  outlines: Map<Size, List<Point>>,
+  filled_sides: Set<Step>,
+  board: Board,
+}
+
+pub fn Sketch.new(survey: Survey, findings: Findings) -> Sketch {
+  Sketch {
+    runs: survey.runs,
+    findings,
+    exits: loops.exits(survey),
+    marks: List.filled(survey.marks.size, none),
+    arcs: List.filled(survey.runs.size, none),
+    outlines: Map(),
+    filled_sides: Set(),
+    board: Board.new(),
+  }
+}
+
+// Begins a separate network, on a clean board.
+pub fn Sketch.begin_network(edit self, mark: Size) {
+  @board = Board.new()
+  @marks[mark] = Point.zero()
+}
+
+// Draws the runs of a loop that aren't there yet. One of its marks has to be placed.
+pub fn Sketch.attach_loop(edit self, index: Size) {
+  steps = copy @findings.closures[index].steps
+  first = steps.find_where(step => @marks[step.start(@runs)] is not none)
+    else panic("the loop touches the sketch")
+  var stretch = List<Step>()
+  for step in steps[first..] + steps[..first] {
+    if @arcs[step.run] is not none { continue }
+    stretch.push(step)
+    if @marks[step.end(@runs)] is none { continue }
+    shape = if stretch.size == steps.size { @best_ring(stretch) } else { @best_ear(stretch, steps) }
+    @draw(stretch, shape)
+    stretch.clear()
+  }
+
+  corners = geometry.outline(steps.filter_map(step => @arc_along(step)))
+  @filled_sides.extend(clockwise(steps, corners))
+  @outlines[index] = corners
+}
+
+// Draws a dangling run from a placed mark.
+pub fn Sketch.attach_spur(edit self, step: Step) {
+  mark = step.start(@runs)
+  leads_on = @exits[step.end(@runs)].size > 1
+  options = @options_from(mark, (heading, scale) => {
+    var shape = shapes.spur(@position(mark), heading, scale)
+    if leads_on { shape.cost += @cost_of_looking_on(shape.arcs[0]) }
+    shape
+  })
+
+  @draw([step], @cheapest(options, is_tied_at_end: false, _ => 0.0))
+}
+
+fn Sketch.position(self, mark: Size) -> Point { @marks[mark] else panic("the mark is placed") }
+
+fn Sketch.arc_along(self, step: Step) -> Arc? {
+  arc = try @arcs[step.run]
+  if step.is_forward { arc } else { arc.reversed() }
+}
+
+fn Sketch.draw(edit self, stretch: [Step], shape: Shape) {
+  for at, step in stretch {
+    end = step.end(@runs)
+    if @marks[end] is none { @marks[end] = shape.arcs[at].to }
+    arc = Arc { ..shape.arcs[at], from: @position(step.start(@runs)), to: @position(end) }
+    @arcs[step.run] = if step.is_forward { arc } else { arc.reversed() }
+    @board.add(arc)
+  }
+}
+
+fn Sketch.walls(self, stretch: [Step]) -> List<Bool> {
+  stretch.map(step => @findings.loops_of_run[step.run].size > 1)
+}
+
+fn Sketch.best_ring(self, stretch: [Step]) -> Shape {
+  mark = stretch[0].start(@runs)
+  is_wall = @walls(stretch)
+  options = @options_from(mark, (heading, scale) => {
+    shapes.ring(@position(mark), heading, is_wall, scale)
+  })
+
+  @cheapest(options, is_tied_at_end: true, _ => 0.0)
+}
+
+fn Sketch.best_ear(self, stretch: [Step], whole_loop: [Step]) -> Shape {
+  from = @position(stretch[0].start(@runs))
+  to = @position(stretch[stretch.size - 1].end(@runs))
+  golden_offset = (F64(stretch[0].run + 1) * 0.618034).floor_mod(1.0)
+  options = shapes.ears(from, to, @walls(stretch), golden_offset)
+
+  after = 1 + (whole_loop.find(stretch[0]) else panic("the stretch is part of the loop"))
+  rest = (whole_loop[after..] + whole_loop[..after]).filter_map(step => @arc_along(step))
+
+  // An ear on the wrong side would put its loop on top of a neighbor, or right around it.
+  @cheapest(options, is_tied_at_end: true, shape => {
+    sides = clockwise(whole_loop, geometry.outline(shape.arcs + rest))
+    if sides.any(side => @filled_sides.has(side)) { overlap_cost } else { 0.0 }
+  })
+}
+
+fn clockwise(steps: [Step], corners: [Point]) -> List<Step> {
+  if geometry.signed_area(corners) > 0.0 { steps } else { steps.map(step => step.reversed()) }
+}
+
+// Shapes of several sizes that head into the gaps between the runs at a mark.
+fn Sketch.options_from(self, mark: Size, make: fn(F64, F64) -> Shape) -> List<Shape> {
+  taken = @exits[mark].filter_map(step => @arc_along(step)?.heading(0.0))
+  waiting = @exits[mark].size - taken.size
+  var options = List<Shape>()
+  for (start, width) in widest_gaps(taken) {
+    is_indoors = @is_inside_a_loop(mark, start + width / 2.0)
+    for share in [0.5, 0.4, 0.6, 0.3, 0.7, 0.15, 0.85] {
+      for scale in [1.0, 0.55, 0.75, 1.4, 2.0] {
+        var shape = make(start + share * width, scale)
+        shape.cost += (share - 0.5).abs() / F64(waiting) - 0.2 * width
+        if is_indoors { shape.cost += overlap_cost / 3.0 }
+        options.push(shape)
+      }
+    }
+  }
+
+  options
+}
+
+// Where the few widest gaps between these angles start, and their widths.
+fn widest_gaps(angles: [F64]) -> List<(F64, F64)> {
+  if angles.is_empty() { return [(0.0, tau)] }
+  around = angles.map(angle => angle.floor_mod(tau)).sorted_by(angle => angle)
+  gaps = List.filled_by(around.size, at => {
+    (around[at], (around.get(at + 1) else (around[0] + tau)) - around[at])
+  })
+
+  gaps.sorted_by(gap => -gap.1).first_items(4)
+}
+
+fn Sketch.is_inside_a_loop(self, mark: Size, heading: F64) -> Bool {
+  probe = @position(mark) + geometry.direction(heading).scale(8.0)
+  @exits[mark].any(step => {
+    @findings.loops_of_run[step.run].any(index => {
+      @outlines.get(index) is some(corners) and geometry.encloses(corners, probe)
+    })
+  })
+}
+
+// A spur that more runs hang from needs room beyond its end.
+fn Sketch.cost_of_looking_on(self, arc: Arc) -> F64 {
+  beyond = arc.to + geometry.direction(arc.heading(1.0)).scale(1.5 * shapes.run_length)
+  @crowding([Arc { from: arc.to, to: beyond, bend: 0.0 }], false, crossing_cost) / 5.0
+}
+
+fn Sketch.cheapest(self, options: [Shape], is_tied_at_end: Bool, extra: fn(Shape) -> F64) -> Shape {
+  var best = 0, least = F64.infinity()
+  ranked = options.sorted_by(shape => shape.cost)
+  for at, shape in ranked {
+    if shape.cost >= least { break }
+    so_far = shape.cost + extra(shape)
+    total = so_far + @crowding(shape.arcs, is_tied_at_end, least - so_far)
+    if total < least { (best, least) = (at, total) }
+  }
+
+  ranked[best]
+}
+
+// The cost of crossing lines and passing close to them. It stops counting once it's over budget.
+fn Sketch.crowding(self, arcs: [Arc], is_tied_at_end: Bool, budget: F64) -> F64 {
+  (start, end) = (arcs[0].from, arcs[arcs.size - 1].to)
+  var cost = 0.0, previous = arcs[0].at(1.0 / arcs[0].length())
+  for index, arc in arcs {
+    points = arc.points(board.piece_length)
+    for at in 1..points.size {
+      if cost > budget { return cost }
+      is_mark = at == points.size - 1
+      is_tie = is_mark and is_tied_at_end and index == arcs.size - 1
+
+      // Meeting other runs at a mark isn't crossing them, so stop just short of it.
+      point = if is_tie { arc.at(1.0 - 1.0 / arc.length()) } else { points[at] }
+      cost += crossing_cost * F64(@board.crossings(Segment { from: previous, to: point }))
+      previous = point
+      if is_tie { continue }
+
+      // Near a mark, what matters is the angle to its other runs.
+      var from_tie = geometry.distance(point, start)
+      if is_tied_at_end { from_tie = min(from_tie, geometry.distance(point, end)) }
+      wanted = if is_mark { board.reach } else { min(board.reach, 0.75 * from_tie) }
+      shortage = max(0.0, 1.0 - @board.clearance(point) / wanted)
+      cost += shortage * shortage * if is_mark { 20.0 } else { 3.0 }
+    }
+  }
+
+  cost
+}
