@@ -1,0 +1,167 @@
+// Places every mark and run: each network's largest loop first, and then the others around it.
+import math { pi }
+import vectors { vec2 }
+import ./findings { Findings }
+import ./geometry { Arc, Point, Rect }
+import ./loops { Step }
+import ./sketch { Sketch }
+import ./survey { Survey }
+
+// The room around each network for its labels.
+const network_margin = 70.0
+
+// A point for each mark, and an arc for each run, from its `from` mark to its `to` mark.
+pub data Layout { marks: List<Point>, arcs: List<Arc> }
+
+pub fn arrange(survey: Survey, findings: Findings) -> Layout {
+  var drawing = Sketch.new(survey, findings), networks = List<Network>()
+  for index, closure in findings.closures {
+    mark = closure.steps[0].start(survey.runs)
+    if drawing.marks[mark] is none {
+      networks.push(grow(edit drawing, survey, findings, mark, index))
+    }
+  }
+
+  for mark in 0..survey.marks.size {
+    if drawing.marks[mark] is none {
+      networks.push(grow(edit drawing, survey, findings, mark, none))
+    }
+  }
+
+  var layout = Layout {
+    marks: drawing.marks.map(point => point else panic("each mark is in a network")),
+    arcs: drawing.arcs.map(arc => arc else panic("each run is on a loop or dangles")),
+  }
+
+  layout.pack(networks)
+  layout
+}
+
+pub fn Layout.outline(self, steps: [Step]) -> List<Point> {
+  geometry.outline(steps.map(step => {
+    if step.is_forward { @arcs[step.run] } else { @arcs[step.run].reversed() }
+  }))
+}
+
+// The part of one network that's drawn, and what could be attached to it next.
+data Network {
+  marks: Set<Size> = Set(),
+  runs: Set<Size> = Set(),
+  touching_loops: Map<Size, Contact> = Map(),
+  spurs: Deque<Step> = Deque(),
+}
+
+// How much of a loop is drawn already.
+data Contact { marks: Int = 0, runs: Int = 0, since: Int }
+
+fn grow(
+  edit drawing: Sketch,
+  survey: Survey,
+  findings: Findings,
+  first_mark: Size,
+  first_loop: Size?,
+) -> Network {
+  var network = Network {}, next_loop = first_loop
+  drawing.begin_network(first_mark)
+  network.note_mark(first_mark, drawing.exits[first_mark], findings)
+  loop {
+    var steps = List<Step>()
+    if next_loop is some(index) {
+      drawing.attach_loop(index)
+      steps = findings.closures[index].steps
+    } else {
+      spur = network.spurs.pop_front() else return network
+      if network.runs.has(spur.run) { continue }
+      drawing.attach_spur(spur)
+      steps = [spur]
+    }
+
+    for step in steps {
+      end = step.end(survey.runs)
+      network.note_mark(end, drawing.exits[end], findings)
+      network.note_run(step.run, findings)
+    }
+
+    if next_loop is some(index) { _ = network.touching_loops.swap_remove(index) }
+    next_loop = network.next_loop(findings)
+  }
+}
+
+fn Network.note_mark(edit self, mark: Size, exits: [Step], findings: Findings) {
+  if @marks.has(mark) { return }
+  @marks.add(mark)
+  var through = Set<Size>()
+  for step in exits {
+    through.add_all(findings.loops_of_run[step.run])
+    if findings.is_dangling(step.run) { @spurs.push_back(step) }
+  }
+
+  for index in through { @contact(index).marks += 1 }
+}
+
+fn Network.note_run(edit self, run: Size, findings: Findings) {
+  if @runs.has(run) { return }
+  @runs.add(run)
+  for index in findings.loops_of_run[run] { @contact(index).runs += 1 }
+}
+
+fn Network.contact(edit self, index: Size) -> edit Contact {
+  @touching_loops.get_or_insert(index, Contact { since: @runs.size })
+}
+
+// A loop that needs just one arc can't wall in another, so those come first, and those that fill a
+// notch before those that stick out. A repeated measurement fits anywhere, so it can wait.
+fn Network.next_loop(self, findings: Findings) -> Size? {
+  var best: (Bool, Bool, Int, Int, Int, Size)? = none
+  for index, contact in @touching_loops {
+    is_repeat = findings.closures[index].steps.size == 2
+    arcs_needed = contact.marks - contact.runs
+    rank = (contact.runs == 0, is_repeat, arcs_needed, -contact.runs, contact.since, index)
+    if best is some(leader) and leader < rank { continue }
+    best = rank
+  }
+
+  (try best).5
+}
+
+// Turns each network to lie flat, and sets them out in rows.
+fn Layout.pack(edit self, networks: [Network]) {
+  var areas = List<Rect>()
+  for network in networks {
+    points = network.marks.map(mark => @marks[mark])
+      + geometry.outline(network.runs.map(run => @arcs[run]))
+    turn = flattest_turn(points)
+    @move(network, point => point.rotate(turn))
+    areas.push(Rect.around(points.map(point => point.rotate(turn))).grown(network_margin))
+  }
+
+  var total_area = 0.0
+  for area in areas { total_area += area.size().x * area.size().y }
+  row_width = max(1.4 * total_area.sqrt(), 900.0)
+  var corner = Point.zero(), bottom = 0.0
+  for at, network in networks {
+    size = areas[at].size()
+    if corner.x > 0.0 and corner.x + size.x > row_width { corner = vec2(0.0, bottom) }
+    @move(network, point => point - areas[at].low + corner)
+    corner.x += size.x
+    bottom = max(bottom, corner.y + size.y)
+  }
+}
+
+fn flattest_turn(points: [Point]) -> Point {
+  turns = List.filled_by(24, step => geometry.direction(F64(step) * pi / 24.0))
+  best = turns.min_by(turn => {
+    size = Rect.around(points.map(point => point.rotate(turn))).size()
+    size.x + 2.0 * size.y
+  })
+
+  best else panic("there are turns")
+}
+
+fn Layout.move(edit self, network: Network, to: fn(Point) -> Point) {
+  for mark in network.marks { @marks[mark] = to(@marks[mark]) }
+  for run in network.runs {
+    arc = @arcs[run]
+    @arcs[run] = Arc { from: to(arc.from), to: to(arc.to), bend: arc.bend }
+  }
+}

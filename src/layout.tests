@@ -1,0 +1,78 @@
+import ./geometry { Segment, distance }
+import ./model
+import ./shapes
+
+fn layout_of(measured: Survey) -> Layout { arrange(measured, findings.examine(measured, 0)) }
+
+// Counts the places where two runs cross, away from their marks.
+fn crossings(layout: Layout) -> Int {
+  pieces = layout.arcs.map(arc => {
+    List.filled_by(16, at => {
+      Segment { from: arc.at(0.02 + 0.06 * F64(at)), to: arc.at(0.02 + 0.06 * F64(at + 1)) }
+    })
+  })
+
+  var count = 0
+  for at, ours in pieces {
+    for theirs in pieces[..at] {
+      count += ours.sum(piece => theirs.count(other => piece.crosses(other)))
+    }
+  }
+
+  count
+}
+
+test "each run joins its own marks, and no mark or run hides another" (sample: model.Sample) {
+  measured = model.survey_of(sample)
+  layout = layout_of(measured)
+  for at, run in measured.runs {
+    arc = layout.arcs[at]
+    expect arc.from == layout.marks[run.from] and arc.to == layout.marks[run.to]
+    expect layout.arcs[..at].all(other => {
+      distance(arc.at(0.5), other.at(0.5)) + distance(arc.at(0.3), other.at(0.3)) > 1.0
+        and distance(arc.at(0.5), other.at(0.5)) + distance(arc.at(0.3), other.at(0.7)) > 1.0
+    })
+  }
+
+  for at, point in layout.marks {
+    expect layout.marks[..at].all(other => distance(point, other) > 20.0)
+  }
+}
+
+test "the largest loop is a circle, wherever it is in the file" {
+  layout = layout_of(model.survey_from("X,A,0 X,B,0 A,B,0 B,C,0 C,D,0 D,E,0 E,F,0 F,A,0"))
+  center = layout.marks[1].mix(layout.marks[4], 0.5)
+  for arc in layout.arcs[2..] {
+    expect distance(arc.at(0.5), center).is_near(shapes.run_length, 1e-6)
+  }
+}
+
+test "a mesh of squares or of triangles has no crossings" {
+  has_diagonals = each(false, true)
+  var rows = List<Text>()
+  for x in 0..5 {
+    for y in 0..4 {
+      rows.extend(["{x}-{y},{x}-{y + 1},0", "{y}-{x},{y + 1}-{x},0"])
+      if has_diagonals and x < 4 { rows.push("{x}-{y},{x + 1}-{y + 1},0") }
+    }
+  }
+
+  expect crossings(layout_of(model.survey_from(rows.join(" ")))) == 0
+}
+
+test "repeats, spurs, linked loops and separate networks have no crossings" {
+  rows = each(
+    "A,B,0 B,A,0 B,C,0 C,B,0 C,A,0 A,C,0",
+    "A,B,0 A,C,0 A,D,0 A,E,0 B,F,0 B,G,0 C,H,0 C,I,0",
+    "A,B,0 B,C,0 C,A,0 C,D,0 D,E,0 E,F,0 F,D,0 A,G,0 G,H,0 H,A,0",
+    "A,B,0 B,C,0 C,A,0 D,E,0 E,F,0 F,D,0 G,H,0",
+    "A,B,0 A,C,0 A,D,0 B,C,0 B,D,0 C,D,0",
+  )
+
+  expect crossings(layout_of(model.survey_from(rows))) == 0
+}
+
+test "a network that can't lie flat is still drawn" {
+  layout = layout_of(model.survey_from("A,X,0 A,Y,0 A,Z,0 B,X,0 B,Y,0 B,Z,0 C,X,0 C,Y,0 C,Z,0"))
+  expect 1 <= crossings(layout) <= 3
+}
