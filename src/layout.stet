@@ -37,10 +37,8 @@ pub fn arrange(survey: Survey, findings: Findings) -> Layout {
   layout
 }
 
-pub fn Layout.outline(self, steps: [Step]) -> List<Point> {
-  geometry.outline(steps.map(step => {
-    if step.is_forward { @arcs[step.run] } else { @arcs[step.run].reversed() }
-  }))
+pub fn Layout.arcs_along(self, steps: [Step]) -> List<Arc> {
+  steps.map(step => if step.is_forward { @arcs[step.run] } else { @arcs[step.run].reversed() })
 }
 
 // The part of one network that's drawn, and what could be attached to it next.

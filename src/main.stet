@@ -1,11 +1,12 @@
-// harbor-loops [FILE] [--tolerance MM]
+// harbor-loops [FILE] [--tolerance MM] [--out FILE]
 //
-// Reads a survey's measurements, and says what it found.
+// Reads a survey's measurements, draws its loops as SVG, and gives the verdict on standard error.
 import cli
 import csv
 import io
 import system
 import ./findings
+import ./picture
 import ./survey { Survey }
 import ./wording
 
@@ -13,18 +14,22 @@ import ./wording
 type Millimeters = Decimal(1)
 type Tolerance = Millimeters where it >= 0, "can't be negative"
 
-// Checks a network of measured height differences.
+// Draws a network of measured height differences as closed loops, in SVG.
 data Options {
   file: cli.File?,             // CSV with the columns from, to and rise_m (default: standard input)
   tolerance: Tolerance = 3.0,  // how many millimeters a loop may fail to close by
+  out: cli.File?,              // where to save the picture (default: standard output)
 }
 
-Options is cli.Cli { file as "FILE", tolerance as "-t --tolerance MM" }
+Options is cli.Cli {
+  file as "FILE", tolerance as "-t --tolerance MM", out as "-o --out FILE"
+}
 
-table Trouble | exit_code: u8 {
-  bad_input   | 1
-  unreadable  | 2
-  output_lost | 3
+table Trouble  | exit_code: u8 {
+  bad_input    | 1
+  unreadable   | 2
+  out_is_input | 2
+  output_lost  | 3
 }
 
 data Failure { trouble: Trouble, message: Text }
@@ -45,12 +50,27 @@ fn read_survey(file: cli.File?) -> Survey {
   }
 }
 
+fn would_overwrite_input(options: Options) -> Bool {
+  (some(file), some(out)) = (options.file, options.out) else return false
+  io.is_same_file(file.path(), out.path())
+}
+
+fn save(options: Options, svg: Str) {
+  if would_overwrite_input(options) {
+    fail Failure { trouble: :out_is_input, message: "--out would overwrite the measurements" }
+  }
+
+  io.save_or_print(options.out?.path(), add => add(svg))
+}
+
 fn run(options: Options) {
   measured = read_survey(options.file)
   found = findings.examine(measured, options.tolerance.units)
-  io.write_stdout("{wording.verdict(found)}\n") catch e {
+  save(options, picture.svg(measured, found)) catch io.Error(e) {
     fail Failure { trouble: :output_lost, message: "{e}" }
   }
+
+  io.print_error(wording.verdict(found))
 }
 
 fn main() -> u8 {

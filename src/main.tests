@@ -1,5 +1,5 @@
 // These tests run the real main on a simulated machine.
-import server/scenarios { CommandResult, run_command }
+import server/scenarios { CommandResult, read_file, run_command }
 
 const triangle = "from,to,rise_m\nA,B,1.0000\nB,C,0.5000\nA,C,1.4960\n"
 
@@ -11,11 +11,22 @@ fn refusal(exit_code: u8, message: Str) -> CommandResult {
   CommandResult { exit_code, stderr: "harbor-loops: {message}\n" }
 }
 
-test "a file and standard input are read alike" with scenarios {
+test "the picture is printed or saved, from a file or standard input" with scenarios {
   with_tool(() => {
-    expect run_command("in.csv")
-      == CommandResult { stdout: "1 of 1 loop is outside ±3.0 mm. 3 measurements are suspect.\n" }
-    expect run_command("", input: triangle) == run_command("in.csv")
+    printed = run_command("in.csv")
+    expect printed.exit_code == 0 and printed.stdout.starts_with("<svg ")
+    expect printed.stderr == "1 of 1 loop is outside ±3.0 mm. 3 measurements are suspect.\n"
+    expect run_command("", input: triangle) == printed
+    expect run_command("in.csv -o out.svg") == CommandResult { stderr: printed.stderr }
+    expect read_file("out.svg") == printed.stdout
+  })
+}
+
+test "the picture never replaces the measurements, and a failed save is reported" with scenarios {
+  with_tool(() => {
+    expect run_command("in.csv -o ./in.csv") == refusal(2, "--out would overwrite the measurements")
+    expect read_file("in.csv") == triangle
+    expect run_command("in.csv -o no/out.svg").exit_code == 3
   })
 }
 
@@ -31,8 +42,8 @@ test "input that can't be used is refused with the reason" with scenarios {
 
 test "the tolerance is in millimeters, to a tenth" with scenarios {
   with_tool(() => {
-    expect run_command("in.csv -t 4").stdout == "Every loop closes within ±4.0 mm.\n"
-    expect run_command("in.csv --tolerance 3.9").stdout.contains("outside ±3.9 mm")
+    expect run_command("in.csv -t 4").stderr == "Every loop closes within ±4.0 mm.\n"
+    expect run_command("in.csv --tolerance 3.9").stderr.contains("outside ±3.9 mm")
     expect run_command("in.csv --tolerance {each("-1", "3.95", "wide")}").exit_code == 2
   })
 }

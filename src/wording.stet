@@ -1,6 +1,6 @@
 // The findings in words and figures.
 import ./findings { Findings }
-import ./survey { Survey }
+import ./survey { Run, Survey }
 
 // An error in tenths of a millimeter, as in "+4.0 mm".
 pub fn signed_millimeters(tenths: i128) -> Text { "{sign(tenths)}{unsigned(tenths, 1)} mm" }
@@ -16,6 +16,10 @@ fn sign(value: i128) -> Str {
 fn unsigned(value: i128, places: Int) -> Text {
   digits = value.abs().text().pad_start(places + 1, '0')
   "{digits[..digits.size - places]}.{digits[digits.size - places..]}"
+}
+
+pub fn measurement(survey: Survey, run: Run) -> Text {
+  "line {run.line}: {survey.marks[run.from]} → {survey.marks[run.to]}, {signed_meters(run.rise)}"
 }
 
 pub fn counts(survey: Survey, findings: Findings) -> Text {

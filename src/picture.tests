@@ -1,0 +1,36 @@
+import ./model
+
+fn picture_of(measured: Survey) -> Text { svg(measured, findings.examine(measured, 3)) }
+
+// The line of SVG that draws the measurement on this line of the file.
+fn run_element(picture: Str, line: Int) -> Str {
+  (_, some(rest)) = picture.cut_text("<g><title>line {line}: ") else panic("the run is missing")
+  rest.cut_text("</g>").0
+}
+
+test "every mark, run and loop is drawn as what it is" (sample: model.Sample) {
+  if sample.is_empty() { return }  // A file with no measurements is refused.
+  measured = model.survey_of(sample)
+  picture = picture_of(measured)
+  expect not picture.contains("NaN") and not picture.contains("inf")
+  expect picture.count("<circle class='mark'") == measured.marks.size
+
+  errors =
+    model.short_loops(measured.runs).filter_map(set => model.error_around(measured.runs, set))
+  expect picture.count("<path class='loop'") == errors.count(error => error.abs() <= 3)
+  expect picture.count("<path class='loop failing'") == errors.count(error => error.abs() > 3)
+
+  suspects = model.suspects(measured.runs, 3)
+  all_loops = model.every_loop(measured.runs)
+  for at, run in measured.runs {
+    element = run_element(picture, run.line)
+    expect element.contains("'run suspect'") == suspects.has(at)
+    expect element.contains("'run dangling'") == not all_loops.any(set => model.has_run(set, at))
+  }
+}
+
+test "a mark's name can't add markup" {
+  picture = picture_of(model.survey_from("<script>,R&D,1.5"))
+  expect run_element(picture, 2).starts_with("&lt;script&gt; → R&amp;D, +1.5000 m</title>")
+  expect not picture.contains("<script")
+}
