@@ -69,8 +69,7 @@ fn loop_path(placed: Layout, steps: [Step]) -> Text {
 fn arc_command(arc: Arc) -> Text {
   if arc.is_straight() { return "L{xy(arc.to)}" }
   if arc.bend.abs() > 1.0 {
-    half = Arc { from: arc.from, to: arc.at(0.5), bend: arc.bend / 2.0 }
-    return arc_command(half) + arc_command(Arc { ..half, from: half.to, to: arc.to })
+    return arc_command(arc.part(0.0, 0.5)) + arc_command(arc.part(0.5, 1.0))
   }
 
   radius = px(arc.length() / (2.0 * arc.bend.abs()))

@@ -31,6 +31,11 @@ pub fn Arc.length(self) -> F64 {
   distance(@from, @to) * if @is_straight() { 1.0 } else { @bend / @bend.sin() }
 }
 
+// The part between two fractions of the way along.
+pub fn Arc.part(self, start: F64, end: F64) -> Arc {
+  Arc { from: @at(start), to: @at(end), bend: @bend * (end - start) }
+}
+
 pub fn Arc.reversed(self) -> Arc { Arc { from: @to, to: @from, bend: -@bend } }
 
 // Points along the arc, from end to end, no more than `spacing` apart.

@@ -13,8 +13,21 @@ const network_margin = 70.0
 // A point for each mark, and an arc for each run, from its `from` mark to its `to` mark.
 pub data Layout { marks: List<Point>, arcs: List<Arc> }
 
+// An early arc can crowd a later one, so this keeps the best of several attempts. A large survey
+// gets fewer, to save time.
 pub fn arrange(survey: Survey, findings: Findings) -> Layout {
-  var drawing = Sketch.new(survey, findings), networks = List<Network>()
+  count = (2000 / (survey.runs.size + 1)).clamp(1, 24)
+  attempts = List.filled_by(count, seed => attempt(survey, findings, u64(seed)))
+  best = attempts.min_by(each => each.cost) else panic("there was an attempt")
+  var layout = copy best.layout
+  layout.pack(best.networks)
+  layout
+}
+
+data Attempt { layout: Layout, networks: List<Network>, cost: F64 }
+
+fn attempt(survey: Survey, findings: Findings, seed: u64) -> Attempt {
+  var drawing = Sketch.new(survey, findings, seed), networks = List<Network>()
   for index, closure in findings.closures {
     mark = closure.steps[0].start(survey.runs)
     if drawing.marks[mark] is none {
@@ -28,13 +41,12 @@ pub fn arrange(survey: Survey, findings: Findings) -> Layout {
     }
   }
 
-  var layout = Layout {
+  layout = Layout {
     marks: drawing.marks.map(point => point else panic("each mark is in a network")),
     arcs: drawing.arcs.map(arc => arc else panic("each run is on a loop or dangles")),
   }
 
-  layout.pack(networks)
-  layout
+  Attempt { layout, networks, cost: drawing.cost }
 }
 
 pub fn Layout.arcs_along(self, steps: [Step]) -> List<Arc> {
@@ -122,13 +134,13 @@ fn Network.next_loop(self, findings: Findings) -> Size? {
   (try best).5
 }
 
-// Turns each network to lie flat, and sets them out in rows.
+// Turns each network to lie flat, enlarges it if it's cramped, and sets them out in rows.
 fn Layout.pack(edit self, networks: [Network]) {
   var areas = List<Rect>()
   for network in networks {
     points = network.marks.map(mark => @marks[mark])
       + geometry.outline(network.runs.map(run => @arcs[run]))
-    turn = flattest_turn(points)
+    turn = flattest_turn(points).scale(@zoom(network))
     @move(network, point => point.rotate(turn))
     areas.push(Rect.around(points.map(point => point.rotate(turn))).grown(network_margin))
   }
@@ -144,6 +156,13 @@ fn Layout.pack(edit self, networks: [Network]) {
     corner.x += size.x
     bottom = max(bottom, corner.y + size.y)
   }
+}
+
+// Enlarges a network whose shortest run has no room for labels, up to a point.
+fn Layout.zoom(self, network: Network) -> F64 {
+  var zoom = 1.0
+  for run in network.runs { zoom = max(zoom, 90.0 / @arcs[run].length()) }
+  min(zoom, 2.0)
 }
 
 fn flattest_turn(points: [Point]) -> Point {

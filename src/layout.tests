@@ -72,6 +72,12 @@ test "repeats, spurs, linked loops and separate networks have no crossings" {
   expect crossings(layout_of(model.survey_from(rows))) == 0
 }
 
+test "a mark with many loops around it shares out its angle" {
+  spokes = each(5, 9, 14)
+  rows = List.filled_by(spokes, at => "Hub,R{at},0 R{at},R{(at + 1) % spokes},0")
+  expect crossings(layout_of(model.survey_from(rows.join(" ")))) == 0
+}
+
 test "a network that can't lie flat is still drawn" {
   layout = layout_of(model.survey_from("A,X,0 A,Y,0 A,Z,0 B,X,0 B,Y,0 B,Z,0 C,X,0 C,Y,0 C,Z,0"))
   expect 1 <= crossings(layout) <= 3

@@ -22,26 +22,52 @@ pub fn ring(start: Point, heading: F64, is_wall: [Bool], scale: F64) -> Shape {
     center - direction(heading + tau * F64(at % is_wall.size) / count).scale(radius)
   })
 
-  through(marks, -min(pi / count, 1.0), is_wall, straightens: true)
+  bend = -min(pi / count, 1.0)
+  arcs = List.filled_by(is_wall.size, at => Arc { from: marks[at], to: marks[at + 1], bend })
+  priced(straighten_walls(arcs, is_wall), is_wall, run_length)
 }
 
-// Arcs of many sizes from one mark to another, on both sides. `offset`, from 0 to 1, shifts their
-// bends, so that however many join the same two marks, no two are the same.
-pub fn ears(from: Point, to: Point, is_wall: [Bool], offset: F64) -> List<Shape> {
-  natural = natural_bend(distance(from, to), is_wall.size)
-  bends = [natural] + List.filled_by(19, step => 0.15 * (F64(step) + offset))
+// `offset`, from 0 to 1, shifts the bends that are tried, so that however many ears join the same
+// two marks, no two are the same. `roominess` scales the ideal length of a run.
+pub data Variation { offset: F64, roominess: F64 = 1.0 }
+
+// Arcs of many sizes from one mark to another, on both sides.
+pub fn ears(from: Point, to: Point, is_wall: [Bool], variation: Variation) -> List<Shape> {
+  ideal = run_length * variation.roominess
+  natural = natural_bend(distance(from, to) / ideal, is_wall.size)
+  bends = [natural] + List.filled_by(29, step => 0.1 * (F64(step) + variation.offset))
   var shapes = List<Shape>()
   for bend in bends.flat_map(bend => [bend, -bend]) {
-    whole = Arc { from, to, bend }
-    marks = List.filled_by(is_wall.size + 1, at => whole.at(F64(at) / F64(is_wall.size)))
-    run_bend = bend / F64(is_wall.size)
-    shapes.push(through(marks, run_bend, is_wall, straightens: false))
-    if is_wall.has(true) and run_bend.abs() > max_wall_bend {
-      shapes.push(through(marks, run_bend, is_wall, straightens: true))
+    for skew in skews(is_wall.size) {
+      arcs = divide(Arc { from, to, bend }, is_wall.size, skew)
+      shapes.push(priced(arcs, is_wall, ideal))
+      flatter = straighten_walls(arcs, is_wall)
+      if flatter != arcs { shapes.push(priced(flatter, is_wall, ideal)) }
     }
   }
 
   shapes
+}
+
+// Two runs can be very unequal, to make the thin triangles that fit around a busy mark.
+fn skews(count: Size) -> List<F64> {
+  most = match count {
+    1 => 0
+    2 => 4
+    else => 2
+  }
+
+  List.filled_by(2 * most + 1, step => 0.33 * F64(step - most))
+}
+
+// Cuts an arc into runs, which are longer toward its start if `skew` is positive.
+fn divide(whole: Arc, count: Size, skew: F64) -> List<Arc> {
+  cuts = List.filled_by(count + 1, at => {
+    even = F64(at) / F64(count)
+    even + skew * even * (1.0 - even)
+  })
+
+  List.filled_by(count, at => whole.part(cuts[at], cuts[at + 1]))
 }
 
 // A straight run to a new mark.
@@ -50,29 +76,37 @@ pub fn spur(start: Point, heading: F64, scale: F64) -> Shape {
   Shape { arcs: [Arc { from: start, to: end, bend: 0.0 }], cost: stretch_cost(scale) }
 }
 
-// The bend at which `count` runs of the ideal length just span the gap.
+// The bend at which `count` runs of length 1 just span the gap.
 fn natural_bend(gap: F64, count: Size) -> F64 {
   if count == 1 { return 0.0 }
   var low = 0.0, high = pi
   for _ in 0..30 {
     bend = (low + high) / 2.0
-    if run_length * bend.sin() / (bend / F64(count)).sin() > gap { low = bend } else { high = bend }
+    if bend.sin() / (bend / F64(count)).sin() > gap { low = bend } else { high = bend }
   }
 
   low
 }
 
-fn through(marks: [Point], run_bend: F64, is_wall: [Bool], straightens: Bool) -> Shape {
-  var shape = Shape { arcs: [], cost: 0.0 }
-  for at, wall in is_wall {
-    bend = if straightens and wall and run_bend.abs() > max_wall_bend { 0.0 } else { run_bend }
-    arc = Arc { from: marks[at], to: marks[at + 1], bend }
-    shape.cost += stretch_cost(arc.length() / run_length)
-    shape.cost += if wall { 1.5 * bend * bend } else { 0.5 * (bend.abs() - 0.5).powi(2) }
-    shape.arcs.push(arc)
+fn straighten_walls(arcs: [Arc], is_wall: [Bool]) -> List<Arc> {
+  List.filled_by(arcs.size, at => {
+    if is_wall[at] and arcs[at].bend.abs() > max_wall_bend {
+      Arc { ..arcs[at], bend: 0.0 }
+    } else {
+      arcs[at]
+    }
+  })
+}
+
+// Walls look best straight, and other runs gently curved.
+fn priced(arcs: [Arc], is_wall: [Bool], ideal: F64) -> Shape {
+  var cost = 0.0
+  for at, arc in arcs {
+    cost += stretch_cost(arc.length() / ideal)
+    cost += if is_wall[at] { 1.5 * arc.bend.powi(2) } else { 0.5 * (arc.bend.abs() - 0.5).powi(2) }
   }
 
-  shape
+  Shape { arcs, cost }
 }
 
 // A run that's too short leaves no room for labels, which is worse than one that's too long.

@@ -17,7 +17,7 @@ test "a small ring's walls are straight" {
 }
 
 test "the cheapest ear of three walls completes a square" {
-  shapes = ears(origin, vec2(run_length, 0.0), [true, true, true], 0.5)
+  shapes = ears(origin, vec2(run_length, 0.0), [true, true, true], Variation { offset: 0.5 })
   best = shapes.min_by(shape => shape.cost) else panic("there are shapes")
   expect distance(best.arcs[1].from, vec2(0.0, run_length)) < 0.01
   expect distance(best.arcs[1].to, vec2(run_length, run_length)) < 0.01
@@ -25,7 +25,9 @@ test "the cheapest ear of three walls completes a square" {
 
 test "every ear joins its two marks" {
   end = vec2(each(1.0, 5000.0), 0.0)
-  for shape in ears(origin, end, List.filled(each(1, 2, 40), false), each(0.0, 0.99)) {
+  for shape in ears(origin, end, List.filled(each(1, 2, 40), false), Variation {
+    offset: each(0.0, 0.99),
+  }) {
     expect shape.cost.is_finite() and shape.arcs[0].from == origin
     expect distance(shape.arcs[shape.arcs.size - 1].to, end) < 1e-3
   }

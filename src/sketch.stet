@@ -1,5 +1,6 @@
 // A drawing in progress, which gives each new stretch of runs the shape that suits it best.
 import math { tau }
+import random
 import ./board { Board }
 import ./findings { Findings }
 import ./geometry { Arc, Point, Segment }
@@ -25,9 +26,17 @@ pub type Sketch {
   outlines: Map<Size, List<Point>>,
   filled_sides: Set<Step>,
   board: Board,
+  rng: random.Rng,
+
+  // How much longer than the ideal an ear's runs may aim to be.
+  looseness: F64,
+
+  // The total cost of the shapes that were chosen, with a little more for being loose.
+  pub readonly cost: F64 = 0.0,
 }
 
-pub fn Sketch.new(survey: Survey, findings: Findings) -> Sketch {
+// Each seed gives a slightly different drawing.
+pub fn Sketch.new(survey: Survey, findings: Findings, seed: u64) -> Sketch {
   Sketch {
     runs: survey.runs,
     findings,
@@ -37,6 +46,8 @@ pub fn Sketch.new(survey: Survey, findings: Findings) -> Sketch {
     outlines: Map(),
     filled_sides: Set(),
     board: Board.new(),
+    rng: random.new(seed),
+    looseness: 0.2 * F64(seed % 4),
   }
 }
 
@@ -56,13 +67,23 @@ pub fn Sketch.attach_loop(edit self, index: Size) {
     if @arcs[step.run] is not none { continue }
     stretch.push(step)
     if @marks[step.end(@runs)] is none { continue }
-    shape = if stretch.size == steps.size { @best_ring(stretch) } else { @best_ear(stretch, steps) }
+    variation = shapes.Variation {
+      offset: @rng.float(),
+      roominess: 1.0 + @looseness * @rng.float(),
+    }
+
+    shape = if stretch.size == steps.size {
+      @best_ring(stretch)
+    } else {
+      @best_ear(stretch, steps, variation)
+    }
+
     @draw(stretch, shape)
     stretch.clear()
   }
 
   corners = geometry.outline(steps.filter_map(step => @arc_along(step)))
-  @filled_sides.extend(clockwise(steps, corners))
+  @filled_sides.extend(clockwise(steps, geometry.signed_area(corners)))
   @outlines[index] = corners
 }
 
@@ -87,6 +108,7 @@ fn Sketch.arc_along(self, step: Step) -> Arc? {
 }
 
 fn Sketch.draw(edit self, stretch: [Step], shape: Shape) {
+  @cost += shape.cost + @looseness
   for at, step in stretch {
     end = step.end(@runs)
     if @marks[end] is none { @marks[end] = shape.arcs[at].to }
@@ -110,29 +132,64 @@ fn Sketch.best_ring(self, stretch: [Step]) -> Shape {
   @cheapest(options, is_tied_at_end: true, _ => 0.0)
 }
 
-fn Sketch.best_ear(self, stretch: [Step], whole_loop: [Step]) -> Shape {
+fn Sketch.best_ear(
+  self,
+  stretch: [Step],
+  whole_loop: [Step],
+  variation: shapes.Variation,
+) -> Shape {
   from = @position(stretch[0].start(@runs))
   to = @position(stretch[stretch.size - 1].end(@runs))
-  golden_offset = (F64(stretch[0].run + 1) * 0.618034).floor_mod(1.0)
-  options = shapes.ears(from, to, @walls(stretch), golden_offset)
+  options = shapes.ears(from, to, @walls(stretch), variation)
 
   after = 1 + (whole_loop.find(stretch[0]) else panic("the stretch is part of the loop"))
   rest = (whole_loop[after..] + whole_loop[..after]).filter_map(step => @arc_along(step))
-
-  // An ear on the wrong side would put its loop on top of a neighbor, or right around it.
   @cheapest(options, is_tied_at_end: true, shape => {
-    sides = clockwise(whole_loop, geometry.outline(shape.arcs + rest))
-    if sides.any(side => @filled_sides.has(side)) { overlap_cost } else { 0.0 }
+    turn = geometry.signed_area(geometry.outline(shape.arcs + rest)).sign()
+    last = stretch.size - 1
+    squeeze = @squeeze(stretch[0], shape.arcs[0], turn)
+      + @squeeze(stretch[last].reversed(), shape.arcs[last].reversed(), -turn)
+
+    // An ear on the wrong side would put its loop on top of a neighbor, or right around it.
+    overlaps = clockwise(whole_loop, turn).any(side => @filled_sides.has(side))
+    squeeze + if overlaps { overlap_cost } else { 0.0 }
   })
 }
 
-fn clockwise(steps: [Step], corners: [Point]) -> List<Step> {
-  if geometry.signed_area(corners) > 0.0 { steps } else { steps.map(step => step.reversed()) }
+// `turn` is positive if the steps go clockwise already.
+fn clockwise(steps: [Step], turn: F64) -> List<Step> {
+  if turn > 0.0 { steps } else { steps.map(step => step.reversed()) }
+}
+
+// The cost of taking more than a fair share of the angle at a mark where other loops are still to
+// come. `turn` is 1 if the new loop lies clockwise of the arc, and otherwise -1.
+fn Sketch.squeeze(self, step: Step, arc: Arc, turn: F64) -> F64 {
+  mark = step.start(@runs)
+  waiting = @exits[mark].count(other => {
+    other != step and @arcs[other.run] is none and @needs_an_angle(other.run)
+  })
+
+  angles = @headings(mark).map(heading => (turn * (heading - arc.heading(0.0))).floor_mod(tau))
+  if waiting == 0 or angles.is_empty() { return 0.0 }
+  var taken = tau, left = tau
+  for angle in angles { (taken, left) = (min(taken, angle), min(left, tau - angle)) }
+  share = max(left / F64(waiting + 1), 0.01)
+  12.0 * max(0.0, (min(taken, tau / 5.0) / share).ln()).powi(2)
+}
+
+// A dangling run or a repeated measurement can be slipped in anywhere.
+fn Sketch.needs_an_angle(self, run: Size) -> Bool {
+  @findings.loops_of_run[run].any(index => @findings.closures[index].steps.size > 2)
+}
+
+// The directions in which the runs that are drawn leave a mark.
+fn Sketch.headings(self, mark: Size) -> List<F64> {
+  @exits[mark].filter_map(step => @arc_along(step)?.heading(0.0))
 }
 
 // Shapes of several sizes that head into the gaps between the runs at a mark.
 fn Sketch.options_from(self, mark: Size, make: fn(F64, F64) -> Shape) -> List<Shape> {
-  taken = @exits[mark].filter_map(step => @arc_along(step)?.heading(0.0))
+  taken = @headings(mark)
   waiting = @exits[mark].size - taken.size
   var options = List<Shape>()
   for (start, width) in widest_gaps(taken) {
@@ -186,7 +243,7 @@ fn Sketch.cheapest(self, options: [Shape], is_tied_at_end: Bool, extra: fn(Shape
     if total < least { (best, least) = (at, total) }
   }
 
-  ranked[best]
+  Shape { arcs: ranked[best].arcs, cost: least }
 }
 
 // The cost of crossing lines and passing close to them. It stops counting once it's over budget.
