@@ -74,10 +74,40 @@ pub fn Rect.around(points: [Point]) -> Rect {
   rect
 }
 
+pub fn Rect.centered(center: Point, size: Point) -> Rect {
+  Rect { low: center - size.scale(0.5), high: center + size.scale(0.5) }
+}
+
+pub fn Rect.center(self) -> Point { @low.mix(@high, 0.5) }
+
+pub fn Rect.overlaps(self, other: Rect) -> Bool {
+  @low.x < other.high.x
+    and other.low.x < @high.x
+    and @low.y < other.high.y
+    and other.low.y < @high.y
+}
+
 pub fn Rect.size(self) -> Point { @high - @low }
 
 pub fn Rect.grown(self, margin: F64) -> Rect {
   Rect { low: @low - vec2(margin, margin), high: @high + vec2(margin, margin) }
+}
+
+// The column and row of a square in a grid.
+pub type Cell = (Int, Int)
+
+pub fn cell_of(point: Point, cell_size: F64) -> Cell {
+  ((point.x / cell_size).floor().to_int_clamped(), (point.y / cell_size).floor().to_int_clamped())
+}
+
+pub fn Rect.cells(self, cell_size: F64) -> List<Cell> {
+  (low, high) = (cell_of(@low, cell_size), cell_of(@high, cell_size))
+  var cells = List<Cell>()
+  for x in low.0..=high.0 {
+    for y in low.1..=high.1 { cells.push((x, y)) }
+  }
+
+  cells
 }
 
 // A polygon that follows these arcs closely enough to tell its inside from its outside.
@@ -90,6 +120,16 @@ pub fn signed_area(corners: [Point]) -> F64 {
   var twice = 0.0
   for at, corner in corners { twice += corner.cross(corners[(at + 1) % corners.size]) }
   twice / 2.0
+}
+
+pub fn distance_to_outline(corners: [Point], point: Point) -> F64 {
+  var nearest = F64.infinity()
+  for at, from in corners {
+    nearest =
+      min(nearest, Segment { from, to: corners[(at + 1) % corners.size] }.distance_to(point))
+  }
+
+  nearest
 }
 
 pub fn encloses(corners: [Point], point: Point) -> Bool {

@@ -1,0 +1,133 @@
+// Finds places for labels, clear of the lines and of each other.
+import math { tau }
+import unicode
+import vectors { vec2 }
+import ./board { Board }
+import ./geometry { Arc, Cell, Point, Rect }
+
+// A label that has no room at what it describes is joined to it by a line.
+pub data Label { area: Rect, points_to: Point? = none }
+
+pub type Placer { lines: Board, taken: Map<Cell, List<Rect>> }
+
+const cell_size = 128.0
+const cover_cost = 100.0
+
+pub fn Placer.new(arcs: [Arc]) -> Placer {
+  var lines = Board.new()
+  for arc in arcs { lines.add(arc) }
+  Placer { lines, taken: Map() }
+}
+
+// A generous guess at the width of 12-pixel text, since the viewer chooses the font.
+pub fn text_width(text: Str) -> F64 {
+  var width = 0.0
+  for c in text.chars {
+    width += match c {
+      ' ' | '.' | ',' | ':' | 'f' | 'i' | 'j' | 'l' | 'r' | 't' => 4.0
+      'm' | 'w' | 'M' | 'W' | '→' | '@' => 12.0
+      'A'..='Z' => 9.0
+      ' '..='~' => 7.0
+      else => 8.0 * F64(unicode.char_width(c))
+    }
+  }
+
+  width
+}
+
+pub fn Placer.reserve(edit self, area: Rect) {
+  for cell in area.cells(cell_size) { @taken.get_or_insert(cell, []).push(area) }
+}
+
+// Puts a label next to a point, on whichever side is clearest.
+pub fn Placer.beside(edit self, point: Point, size: Point) -> Label {
+  @cheapest_around(point, size, [9.0, 16.0, 34.0, 58.0])
+}
+
+// Puts a label right on a point, if there's room for it.
+pub fn Placer.on(edit self, point: Point, size: Point) -> Label? {
+  area = Rect.centered(point, size)
+  if @covers_a_label(area) or @lines.clearance(point) < 0.4 * size.y { return none }
+  @reserve(area)
+  Label { area }
+}
+
+// Puts a label some way from a point, with a line to it.
+pub fn Placer.away_from(edit self, point: Point, size: Point) -> Label {
+  @cheapest_around(point, size, [20.0, 34.0, 50.0, 75.0, 110.0])
+}
+
+// The spot inside an outline that's farthest from any line, and if possible not in one of `holes`.
+pub fn Placer.roomiest_spot(self, outline: [Point], holes: [List<Point>]) -> Point {
+  best = spots_across(outline).max_by(spot => {
+    if not geometry.encloses(outline, spot) { return -1.0 }
+    clearance = @lines.clearance(spot)
+    room = if clearance < board.reach {
+      clearance
+    } else {
+      geometry.distance_to_outline(outline, spot)
+    }
+
+    is_hidden = holes.any(hole => geometry.encloses(hole, spot))
+    if is_hidden { room / 10.0 } else { room }
+  })
+
+  best else panic("there are spots")
+}
+
+// A grid would miss a thin loop, so these are spread along lines between its corners.
+fn spots_across(outline: [Point]) -> List<Point> {
+  count = min(outline.size, 14)
+  corners = List.filled_by(count, at => outline[at * outline.size / count])
+  var spots = List<Point>()
+  for at, corner in corners {
+    for other in corners[..at] {
+      spots.extend([0.5, 0.3, 0.7].map(part => corner.mix(other, part)))
+    }
+  }
+
+  spots
+}
+
+fn Placer.cheapest_around(edit self, point: Point, size: Point, gaps: [F64]) -> Label {
+  var best = Label { area: Rect.centered(point, size) }, least = F64.infinity()
+  for gap in gaps {
+    needs_line = gap > 18.0
+    for step in 0..16 {
+      toward = geometry.direction(F64(step) * tau / 16.0)
+      reach = (toward.scale(1.5)).map(part => part.clamp(-1.0, 1.0)).times(size.scale(0.5))
+      area = Rect.centered(point + toward.scale(gap) + reach, size)
+      var cost = gap / 8.0 + if needs_line { 3.0 } else { 0.0 }
+      if @covers_a_label(area) { cost += cover_cost }
+      if cost >= least { continue }
+      cost += @closeness_to_lines(area)
+      if cost < least {
+        least = cost
+        best = Label { area, points_to: if needs_line { point } else { none } }
+      }
+    }
+  }
+
+  @reserve(best.area)
+  best
+}
+
+fn Placer.covers_a_label(self, area: Rect) -> Bool {
+  area.cells(cell_size).any(cell => {
+    @taken.get(cell) is some(areas) and areas.any(other => other.overlaps(area))
+  })
+}
+
+// High for each place where a line goes through the area, and a little for lines that pass near.
+fn Placer.closeness_to_lines(self, area: Rect) -> F64 {
+  size = area.size()
+  count = (size.x / 10.0).ceil().to_int_clamped(1)
+  var cost = 0.0
+  for at in 0..count {
+    clearance = @lines.clearance(area.low + size.times(vec2((F64(at) + 0.5) / F64(count), 0.5)))
+    if clearance < size.y / 2.0 + 1.0 { cost += 3.0 }
+    cost += (1.0 - clearance / board.reach) / F64(count)
+  }
+
+  cost
+}

@@ -1,0 +1,37 @@
+const origin = vec2(0.0, 0.0)
+const name_size = vec2(60.0, 14.0)
+
+fn line(x1: F64, y1: F64, x2: F64, y2: F64) -> Arc {
+  Arc { from: vec2(x1, y1), to: vec2(x2, y2), bend: 0.0 }
+}
+
+test "a name goes on the side of its mark that has no lines" {
+  var placer = Placer.new([line(0.0, 0.0, 99.0, 0.0), line(0.0, -99.0, 0.0, 99.0)])
+  label = placer.beside(origin, name_size)
+  expect label.area.high.x < 0.0 and label.points_to is none
+}
+
+test "labels at one point keep off each other, and the far ones point to it" {
+  var placer = Placer.new([]), placed = List<Label>()
+  for _ in 0..8 {
+    label = placer.beside(origin, name_size)
+    expect not placed.any(other => other.area.overlaps(label.area))
+    placed.push(label)
+  }
+
+  expect placed[7].points_to == origin
+}
+
+test "a label isn't put on a line or on another label" {
+  var placer = Placer.new([line(-99.0, 0.0, 99.0, 0.0)])
+  expect placer.on(origin, name_size) is none
+  expect placer.on(vec2(0.0, 30.0), name_size) is not none
+  expect placer.on(vec2(10.0, 35.0), name_size) is none
+}
+
+test "the roomiest spot in a thin crescent is inside it" {
+  outer = Arc { from: origin, to: vec2(200.0, 0.0), bend: 1.6 }
+  arcs = [outer, Arc { ..outer, bend: 1.45 }.reversed()]
+  outline = geometry.outline(arcs)
+  expect geometry.encloses(outline, Placer.new(arcs).roomiest_spot(outline, []))
+}
