@@ -1,25 +1,18 @@
 // Draws the network itself as SVG elements.
 import markup
 import vectors { vec2 }
+import ./drawing { Drawing, px, xy }
 import ./findings { Findings }
-import ./geometry { Arc, Point, Rect }
+import ./geometry { Arc, Rect }
 import ./layout { Layout }
-import ./loops { Step }
 import ./survey { Survey }
 import ./wording
 
-pub data Chart { elements: List<Html>, bounds: Rect }
-
-pub fn draw(survey: Survey, findings: Findings) -> Chart {
-  placed = layout.arrange(survey, findings)
+pub fn draw(survey: Survey, findings: Findings, placed: Layout) -> Drawing {
+  var chart = Drawing.new()
+  shade_loops(edit chart, findings, placed)
   suspects = Set.of(findings.suspects.flat_map(group => group))
-  var elements = List<Html>()
-  for closure in findings.closures {
-    class = if closure.passes { "loop" } else { "loop failing" }
-    elements.push("<path class='{class}' d='{loop_path(placed, closure.steps)}'/>")
-  }
-
-  for run in suspects { elements.push(glow(placed.arcs[run])) }
+  for run in suspects { chart.add(glow(placed.arcs[run]), area_of(placed.arcs[run])) }
   for index, run in survey.runs {
     status = if suspects.has(index) {
       Status.suspect
@@ -29,40 +22,53 @@ pub fn draw(survey: Survey, findings: Findings) -> Chart {
       Status.checked
     }
 
+    arc = placed.arcs[index]
     tooltip = wording.measurement(survey, run)
-    elements.push("<g><title>{tooltip}</title>{run_line(placed.arcs[index], status)}</g>")
+    chart.add("<g><title>{tooltip}</title>{run_line(arc, status)}</g>", area_of(arc))
   }
 
   for point in placed.marks {
-    elements.push("<circle class='mark' cx='{px(point.x)}' cy='{px(point.y)}' r='6'/>")
+    dot: Html = "<circle class='mark' cx='{px(point.x)}' cy='{px(point.y)}' r='6'/>"
+    chart.add(dot, Rect.centered(point, vec2(14.0, 14.0)))
   }
 
-  Chart { elements, bounds: Rect.around(placed.arcs.flat_map(arc => arc.points(20.0))).grown(10.0) }
+  chart
 }
+
+// The widest go underneath, so that a loop inside another keeps its own color.
+fn shade_loops(edit chart: Drawing, findings: Findings, placed: Layout) {
+  var regions = findings.closures.map(closure => {
+    arcs = placed.arcs_along(closure.steps)
+    (geometry.signed_area(geometry.outline(arcs)).abs(), arcs, closure.passes)
+  })
+
+  regions.sort_by(region => -region.0)
+  for (_, arcs, passes) in regions {
+    chart.add(shading(arcs, passes), Rect.around(geometry.outline(arcs)))
+  }
+}
+
+pub fn shading(arcs: [Arc], passes: Bool) -> Html {
+  path = "M{xy(arcs[0].from)}{arcs.map(arc => arc_command(arc)).join("")}Z"
+  "<path class='{if passes { "loop" } else { "loop failing" }}' d='{path}'/>"
+}
+
+fn area_of(arc: Arc) -> Rect { Rect.around(arc.points(20.0)).grown(6.0) }
 
 pub type Status = checked | dangling | suspect
 
 // A run's line, with an arrowhead for the direction in which it was measured.
 pub fn run_line(arc: Arc, status: Status) -> Html {
-  along = geometry.direction(arc.heading(0.6))
+  along = geometry.direction(arc.heading(0.66))
   corners = [vec2(5.0, 0.0), vec2(-5.0, 4.0), vec2(-5.0, -4.0)]
-  arrow = corners.map(corner => xy(arc.at(0.6) + corner.rotate(along))).join("L")
+  arrow = corners.map(corner => xy(arc.at(0.66) + corner.rotate(along))).join("L")
   "<path class='run {status.name}' d='{arc_path(arc)}'/><path class='arrow {status.name}' d='M{arrow}Z'/>"
 }
 
 // The highlight that goes under a suspect's line.
 pub fn glow(arc: Arc) -> Html { "<path class='glow' d='{arc_path(arc)}'/>" }
 
-pub fn px(value: F64) -> Text { value.to_fixed(1) }
-
-fn xy(point: Point) -> Text { "{px(point.x)} {px(point.y)}" }
-
 fn arc_path(arc: Arc) -> Text { "M{xy(arc.from)}{arc_command(arc)}" }
-
-fn loop_path(placed: Layout, steps: [Step]) -> Text {
-  arcs = placed.arcs_along(steps)
-  "M{xy(arcs[0].from)}{arcs.map(arc => arc_command(arc)).join("")}Z"
-}
 
 // SVG finds an arc's center from its rounded ends and radius, which is only accurate for a small
 // part of a circle. So a sharp bend is written as two halves.

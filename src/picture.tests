@@ -1,4 +1,5 @@
 import ./model
+import ./wording
 
 fn picture_of(measured: Survey) -> Text { svg(measured, findings.examine(measured, 3)) }
 
@@ -9,7 +10,6 @@ fn run_element(picture: Str, line: Int) -> Str {
 }
 
 test "every mark, run and loop is drawn as what it is" (sample: model.Sample) {
-  if sample.is_empty() { return }  // A file with no measurements is refused.
   measured = model.survey_of(sample)
   picture = picture_of(measured)
   expect not picture.contains("NaN") and not picture.contains("inf")
@@ -33,4 +33,21 @@ test "a mark's name can't add markup" {
   picture = picture_of(model.survey_from("<script>,R&D,1.5"))
   expect run_element(picture, 2).starts_with("&lt;script&gt; → R&amp;D, +1.5000 m</title>")
   expect not picture.contains("<script")
+}
+
+test "each loop is labeled with its error, each mark with its name, and each suspect with its group" (
+  sample: model.Sample,
+) {
+  measured = model.survey_of(sample)
+  found = findings.examine(measured, 3)
+  picture = svg(measured, found)
+  for index, closure in found.closures {
+    (before, some(after)) = picture.cut_text(">L{index + 1}</text>") else panic("no label")
+    expect after.cut_text("</g>").0.ends_with(">{wording.signed_millimeters(closure.error)}</text>")
+    class = before.split_text("<g class=").last() else panic("no tag")
+    expect class.starts_with(if closure.passes { "'tag'" } else { "'tag failing'" })
+  }
+
+  for name in measured.marks { expect picture.count(">{name}</text>") == 1 }
+  for at, group in found.suspects { expect picture.count(">S{at + 1}</text>") == group.size }
 }

@@ -18,6 +18,10 @@ fn unsigned(value: i128, places: Int) -> Text {
   "{digits[..digits.size - places]}.{digits[digits.size - places..]}"
 }
 
+pub fn loop_name(index: Size) -> Text { "L{index + 1}" }
+
+pub fn group_name(index: Size) -> Text { "S{index + 1}" }
+
 pub fn measurement(survey: Survey, run: Run) -> Text {
   "line {run.line}: {survey.marks[run.from]} → {survey.marks[run.to]}, {signed_meters(run.rise)}"
 }

@@ -1,0 +1,97 @@
+// The writing on the chart: each loop's error, each mark's name and each suspect's group.
+import markup
+import vectors { vec2 }
+import ./drawing { Drawing, px }
+import ./findings { Closure, Findings }
+import ./geometry { Point, Rect }
+import ./labels { Label, Placer }
+import ./layout { Layout }
+import ./survey { Survey }
+import ./wording
+
+pub fn draw(edit writing: Drawing, survey: Survey, findings: Findings, placed: Layout) {
+  var placer = Placer.new(placed.arcs)
+  for point in placed.marks { placer.reserve(Rect.centered(point, vec2(12.0, 12.0))) }
+  for at, group in findings.suspects {
+    for run in group {
+      area = Rect.centered(placed.arcs[run].at(0.36), vec2(22.0, 22.0))
+      placer.reserve(area)
+      writing.add(badge(at, area.center()), area)
+    }
+  }
+
+  // Labels that fit inside their loops go first, so that no other label takes their place.
+  var cramped = List<(Size, Point)>()
+  for index, spot in loop_spots(placer, findings, placed) {
+    closure = findings.closures[index]
+    if placer.on(spot, tag_size(closure)) is some(label) {
+      writing.add(tag(index, closure, label), label.area)
+    } else {
+      cramped.push((index, spot))
+      placer.reserve(Rect.centered(spot, vec2(6.0, 6.0)))
+    }
+  }
+
+  for mark, name in survey.marks {
+    label = placer.beside(placed.marks[mark], vec2(labels.text_width(name) + 2.0, 14.0))
+    writing.add(mark_name(name, label), label.area)
+  }
+
+  for (index, spot) in cramped {
+    closure = findings.closures[index]
+    label = placer.away_from(spot, tag_size(closure))
+    writing.add(tag(index, closure, label), label.area)
+  }
+}
+
+// For each loop, a spot that's inside it, and not inside a smaller neighbor.
+fn loop_spots(placer: Placer, findings: Findings, placed: Layout) -> List<Point> {
+  outlines = findings.closures.map(closure => geometry.outline(placed.arcs_along(closure.steps)))
+  areas = outlines.map(outline => geometry.signed_area(outline).abs())
+  List.filled_by(outlines.size, index => {
+    var neighbors = Set<Size>()
+    for step in findings.closures[index].steps {
+      neighbors.add_all(findings.loops_of_run[step.run])
+    }
+
+    smaller = neighbors.filter(other => areas[other] < areas[index])
+    placer.roomiest_spot(outlines[index], smaller.map(other => outlines[other]))
+  })
+}
+
+fn tag_size(closure: Closure) -> Point {
+  vec2(labels.text_width(wording.signed_millimeters(closure.error)) + 6.0, 30.0)
+}
+
+fn tag(index: Size, closure: Closure, label: Label) -> Html {
+  class = if closure.passes { "tag" } else { "tag failing" }
+  (low, size, x) = (label.area.low, label.area.size(), px(label.area.center().x))
+  """
+    <g class='{class}'>{leader(label)}
+    <rect x='{px(low.x)}' y='{px(low.y)}' width='{px(size.x)}' height='{px(size.y)}' rx='6'/>
+    <text class='id' x='{x}' y='{px(low.y + 11.5)}'>{wording.loop_name(index)}</text>
+    <text x='{x}' y='{px(low.y + 24.5)}'>{wording.signed_millimeters(closure.error)}</text></g>
+    """
+}
+
+fn mark_name(name: Str, label: Label) -> Html {
+  center = label.area.center()
+  "{leader(label)}<text class='name' x='{px(center.x)}' y='{px(center.y + 4.0)}'>{name}</text>"
+}
+
+fn leader(label: Label) -> Html {
+  to = label.points_to else return ""
+  from = to.max(label.area.low).min(label.area.high)
+  """
+    <path class='leader' d='M{px(from.x)} {px(from.y)}L{px(to.x)} {px(to.y)}'/>
+    <circle class='tip' cx='{px(to.x)}' cy='{px(to.y)}' r='2'/>
+    """
+}
+
+// The name of a group of suspects, in a disk.
+pub fn badge(group: Size, center: Point) -> Html {
+  """
+    <g class='badge'><circle cx='{px(center.x)}' cy='{px(center.y)}' r='10.5'/>
+    <text x='{px(center.x)}' y='{px(center.y + 3.5)}'>{wording.group_name(group)}</text></g>
+    """
+}
