@@ -59,7 +59,18 @@ pub fn Placer.away_from(edit self, point: Point, size: Point) -> Label {
 
 // The spot inside an outline that's farthest from any line, and if possible not in one of `holes`.
 pub fn Placer.roomiest_spot(self, outline: [Point], holes: [List<Point>]) -> Point {
-  best = spots_across(outline).max_by(spot => {
+  var spots = spots_across(outline)
+  for stride in [16.0, 8.0, 8.0, 4.0] {
+    best = @roomiest_of(spots, outline, holes)
+    spots = [best]
+      + List.filled_by(8, step => best + geometry.direction(F64(step) * tau / 8.0).scale(stride))
+  }
+
+  @roomiest_of(spots, outline, holes)
+}
+
+fn Placer.roomiest_of(self, spots: [Point], outline: [Point], holes: [List<Point>]) -> Point {
+  best = spots.max_by(spot => {
     if not geometry.encloses(outline, spot) { return -1.0 }
     clearance = @lines.clearance(spot)
     room = if clearance < board.reach {

@@ -35,3 +35,9 @@ test "the roomiest spot in a thin crescent is inside it" {
   outline = geometry.outline(arcs)
   expect geometry.encloses(outline, Placer.new(arcs).roomiest_spot(outline, []))
 }
+
+test "the roomiest spot in a triangle is at its middle" {
+  arcs = [line(0.0, 0.0, 120.0, 0.0), line(120.0, 0.0, 0.0, 90.0), line(0.0, 90.0, 0.0, 0.0)]
+  spot = Placer.new(arcs).roomiest_spot(geometry.outline(arcs), [])
+  expect geometry.distance(spot, vec2(30.0, 30.0)) < 4.0
+}

@@ -8,7 +8,7 @@ import ./sketch { Sketch }
 import ./survey { Survey }
 
 // The room around each network for its labels.
-const network_margin = 70.0
+const network_margin = 50.0
 
 // A point for each mark, and an arc for each run, from its `from` mark to its `to` mark.
 pub data Layout { marks: List<Point>, arcs: List<Arc> }
@@ -20,7 +20,7 @@ pub fn arrange(survey: Survey, findings: Findings) -> Layout {
   attempts = List.filled_by(count, seed => attempt(survey, findings, u64(seed)))
   best = attempts.min_by(each => each.cost) else panic("there was an attempt")
   var layout = copy best.layout
-  layout.pack(best.networks)
+  layout.pack(best.networks, findings)
   layout
 }
 
@@ -135,12 +135,12 @@ fn Network.next_loop(self, findings: Findings) -> Size? {
 }
 
 // Turns each network to lie flat, enlarges it if it's cramped, and sets them out in rows.
-fn Layout.pack(edit self, networks: [Network]) {
+fn Layout.pack(edit self, networks: [Network], findings: Findings) {
   var areas = List<Rect>()
   for network in networks {
     points = network.marks.map(mark => @marks[mark])
       + geometry.outline(network.runs.map(run => @arcs[run]))
-    turn = flattest_turn(points).scale(@zoom(network))
+    turn = flattest_turn(points).scale(@zoom(network, findings))
     @move(network, point => point.rotate(turn))
     areas.push(Rect.around(points.map(point => point.rotate(turn))).grown(network_margin))
   }
@@ -158,11 +158,23 @@ fn Layout.pack(edit self, networks: [Network]) {
   }
 }
 
-// Enlarges a network whose shortest run has no room for labels, up to a point.
-fn Layout.zoom(self, network: Network) -> F64 {
-  var zoom = 1.0
-  for run in network.runs { zoom = max(zoom, 90.0 / @arcs[run].length()) }
-  min(zoom, 2.0)
+// Enlarges a network whose shortest run or narrowest loop has no room for a label, up to a point.
+fn Layout.zoom(self, network: Network, findings: Findings) -> F64 {
+  var zoom = 1.0, own_loops = Set<Size>()
+  for run in network.runs {
+    zoom = max(zoom, 90.0 / @arcs[run].length())
+    own_loops.add_all(findings.loops_of_run[run])
+  }
+
+  for index in own_loops {
+    arcs = @arcs_along(findings.closures[index].steps)
+    var perimeter = 0.0
+    for arc in arcs { perimeter += arc.length() }
+    radius = 2.0 * geometry.signed_area(geometry.outline(arcs)).abs() / perimeter
+    zoom = max(zoom, 30.0 / radius)
+  }
+
+  min(zoom, 1.7)
 }
 
 fn flattest_turn(points: [Point]) -> Point {

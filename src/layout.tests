@@ -82,3 +82,10 @@ test "a network that can't lie flat is still drawn" {
   layout = layout_of(model.survey_from("A,X,0 A,Y,0 A,Z,0 B,X,0 B,Y,0 B,Z,0 C,X,0 C,Y,0 C,Z,0"))
   expect 1 <= crossings(layout) <= 3
 }
+
+test "a network with thin loops is enlarged" {
+  plain = layout_of(model.survey_from("A,B,0 B,C,0 C,A,0"))
+  doubled = layout_of(model.survey_from("A,B,0 B,C,0 C,A,0{" B,A,0".repeat(6)}"))
+  expect distance(plain.marks[0], plain.marks[1]).is_near(shapes.run_length, 1e-6)
+  expect distance(doubled.marks[0], doubled.marks[1]) > 1.1 * shapes.run_length
+}

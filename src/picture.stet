@@ -1,4 +1,4 @@
-// The whole SVG file.
+// The whole SVG file: a heading, and below it the chart with the lists on its right.
 import markup
 import vectors { vec2 }
 import ./annotations
@@ -6,7 +6,9 @@ import ./chart
 import ./drawing { px }
 import ./findings { Findings }
 import ./layout
+import ./report
 import ./survey { Survey }
+import ./wording
 
 const style: Html = embed "style.html"
 const margin = 36.0
@@ -15,12 +17,25 @@ pub fn svg(survey: Survey, findings: Findings) -> Text {
   placed = layout.arrange(survey, findings)
   var network = chart.draw(survey, findings, placed)
   annotations.draw(edit network, survey, findings, placed)
-  area = network.bounds().grown(margin)
-  (width, height) = (px(area.size().x), px(area.size().y))
+  heading = report.heading(survey, findings)
+  lists = report.lists(survey, findings)
+
+  (heading_size, chart_size) = (heading.bounds().size(), network.bounds().size())
+  lists_size = lists.bounds().size()
+  chart_width = max(chart_size.x, heading_size.x - margin - lists_size.x)
+  rule = margin + heading_size.y + margin / 2.0
+  top = rule + margin * 0.75
+  width = margin + chart_width + margin + lists_size.x + margin
+  height = top + max(chart_size.y, lists_size.y) + margin
   file: Html = """
-    <svg xmlns="http://www.w3.org/2000/svg" width="{width}" height="{height}" viewBox="0 0 {width} {height}">
-    {style}<rect class="paper" width="{width}" height="{height}"/>
-    {network.at(vec2(margin, margin))}
+    <svg xmlns="http://www.w3.org/2000/svg" width="{px(width)}" height="{px(height)}"
+      viewBox="0 0 {px(width)} {px(height)}" role="img">
+    <desc>{wording.verdict(findings)}</desc>
+    {style}<rect class="paper" width="{px(width)}" height="{px(height)}"/>
+    {heading.at(vec2(margin, margin))}
+    <path class="rule" d="M{px(margin)} {px(rule)}H{px(width - margin)}"/>
+    {network.at(vec2(margin + (chart_width - chart_size.x) / 2.0, top))}
+    {lists.at(vec2(margin + chart_width + margin, top))}
     </svg>
 
     """

@@ -1,7 +1,10 @@
 import ./model
-import ./wording
 
-fn picture_of(measured: Survey) -> Text { svg(measured, findings.examine(measured, 3)) }
+// The page has the heading, the chart and the lists, in that order.
+fn chart_of(measured: Survey) -> Text {
+  page = svg(measured, findings.examine(measured, 3))
+  page.split_text("<g transform=").get(2) else panic("there's no chart")
+}
 
 // The line of SVG that draws the measurement on this line of the file.
 fn run_element(picture: Str, line: Int) -> Str {
@@ -11,7 +14,7 @@ fn run_element(picture: Str, line: Int) -> Str {
 
 test "every mark, run and loop is drawn as what it is" (sample: model.Sample) {
   measured = model.survey_of(sample)
-  picture = picture_of(measured)
+  picture = chart_of(measured)
   expect not picture.contains("NaN") and not picture.contains("inf")
   expect picture.count("<circle class='mark'") == measured.marks.size
 
@@ -30,7 +33,8 @@ test "every mark, run and loop is drawn as what it is" (sample: model.Sample) {
 }
 
 test "a mark's name can't add markup" {
-  picture = picture_of(model.survey_from("<script>,R&D,1.5"))
+  measured = model.survey_from("<script>,R&D,1.5")
+  picture = svg(measured, findings.examine(measured, 0))
   expect run_element(picture, 2).starts_with("&lt;script&gt; → R&amp;D, +1.5000 m</title>")
   expect not picture.contains("<script")
 }
@@ -40,7 +44,7 @@ test "each loop is labeled with its error, each mark with its name, and each sus
 ) {
   measured = model.survey_of(sample)
   found = findings.examine(measured, 3)
-  picture = svg(measured, found)
+  picture = chart_of(measured)
   for index, closure in found.closures {
     (before, some(after)) = picture.cut_text(">L{index + 1}</text>") else panic("no label")
     expect after.cut_text("</g>").0.ends_with(">{wording.signed_millimeters(closure.error)}</text>")

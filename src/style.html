@@ -21,4 +21,11 @@
   .tip { fill: #66757f }
   .badge { text-anchor: middle; font-size: 10px; font-weight: bold; fill: #452500 }
   .badge circle { fill: #ffc53d; stroke: #6b3a00; stroke-width: 1.2 }
+  .title { font: 24px Georgia, 'Liberation Serif', serif }
+  .verdict { font-size: 15px }
+  .section { font: 16px Georgia, 'Liberation Serif', serif }
+  .strong { font-weight: bold }
+  .alarm { font-weight: bold; fill: #b3261e }
+  .faint { fill: #5d6b75 }
+  .rule { stroke: #d9d3c3 }
 </style>

@@ -1,5 +1,6 @@
 // The findings in words and figures.
 import ./findings { Findings }
+import ./loops { Step }
 import ./survey { Run, Survey }
 
 // An error in tenths of a millimeter, as in "+4.0 mm".
@@ -24,6 +25,18 @@ pub fn group_name(index: Size) -> Text { "S{index + 1}" }
 
 pub fn measurement(survey: Survey, run: Run) -> Text {
   "line {run.line}: {survey.marks[run.from]} → {survey.marks[run.to]}, {signed_meters(run.rise)}"
+}
+
+// The marks that a loop passes, in the direction in which its error is added up.
+pub fn route(survey: Survey, steps: [Step]) -> Text {
+  marks = [steps[0].start(survey.runs)] + steps.map(step => step.end(survey.runs))
+  marks.map(mark => survey.marks[mark]).join(" → ")
+}
+
+// The file's lines that make up a loop, each with the sign that it has in the sum.
+pub fn signed_lines(survey: Survey, steps: [Step]) -> Text {
+  lines = steps.map(step => "{if step.is_forward { "+" } else { "−" }}{survey.runs[step.run].line}")
+  "lines {lines.join(" ")}"
 }
 
 pub fn counts(survey: Survey, findings: Findings) -> Text {

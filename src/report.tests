@@ -1,0 +1,32 @@
+import ./model
+
+// The words of the lists, with a bar after each line.
+fn listed(rows: Str) -> Text {
+  measured = model.survey_from(rows)
+  elements = lists(measured, findings.examine(measured, 30)).elements
+  lines = elements.map(element => "{element.text().cut_text("</text>").0.cut_last('>').1 else ""}|")
+  lines.join("")
+}
+
+test "suspects that can't be told apart are listed under one name" {
+  text = listed("A,B,0.0035 B,C,0 C,D,-0.002 D,A,0 A,C,0.0001")
+  expect text.contains(
+    "|S1|The loops can&#39;t tell these 2 apart:|line 2: A → B, +0.0035 m|line 3: B → C, 0.0000 m|S2|line 6: A → C, +0.0001 m|Loops|"
+  )
+}
+
+test "a loop's entry has what's needed to add it up by hand" {
+  expect listed("A,B,1 B,C,0.5 A,C,1.496")
+    .ends_with("|L1|+4.0 mm, out of tolerance|A → B → C → A|lines +2 +3 −4|")
+}
+
+test "dangling runs are listed, and empty lists are left out" {
+  text = listed("A,Gauge,-2")
+  expect text.starts_with("Dangling runs|") and text.ends_with("|line 2: A → Gauge, −2.0000 m|")
+}
+
+test "a long route is wrapped" {
+  rows = List.filled_by(60, at => "M{at},M{(at + 1) % 60},0")
+  measured = model.survey_from(rows.join(" "))
+  expect lists(measured, findings.examine(measured, 0)).bounds().size().x <= list_width
+}
