@@ -61,8 +61,9 @@ fn sample(entry: KeyEntry, line: Arc) -> Html {
   }
 }
 
-pub fn lists(survey: Survey, findings: Findings) -> Drawing {
-  var column = Column { page: Drawing.new() }
+// The lists go on in a new column once they're taller than `height`.
+pub fn lists(survey: Survey, findings: Findings, height: F64) -> Drawing {
+  var column = Column { page: Drawing.new(), height }
   if not findings.suspects.is_empty() {
     column.section(
       "Suspects",
@@ -83,6 +84,7 @@ pub fn lists(survey: Survey, findings: Findings) -> Drawing {
     column.section("Dangling runs", "These are on no loop, so a mistake in one wouldn't show.")
     for index, run in survey.runs {
       if findings.is_dangling(index) {
+        column.begin_entry()
         column.paragraph(0.0, :plain, wording.measurement(survey, run))
       }
     }
@@ -92,19 +94,30 @@ pub fn lists(survey: Survey, findings: Findings) -> Drawing {
 }
 
 // Text that's written from the top down.
-data Column { page: Drawing, y: F64 = 0.0 }
+data Column { page: Drawing, height: F64, x: F64 = 0.0, y: F64 = 0.0 }
 
 const indent = 40.0
 
+// A column only ends between entries, so that a group of suspects is never split. `room` is what
+// has to fit first.
+fn Column.begin_entry(edit self, room: F64 = 0.0) {
+  if @y + room > @height { (@x, @y) = (@page.bounds().high.x + 30.0, 0.0) }
+}
+
 fn Column.section(edit self, title: Str, note: Str) {
-  @y += 20.0
+  if @y > 0.0 {
+    @y += 20.0
+    @begin_entry(room: 5.0 * line_height)
+  }
+
   @paragraph(0.0, :section, title)
   @paragraph(0.0, :faint, note)
   @y += 8.0
 }
 
 fn Column.suspects(edit self, survey: Survey, at: Size, group: [Size]) {
-  center = vec2(11.0, @y + 8.0)
+  @begin_entry()
+  center = vec2(@x + 11.0, @y + 8.0)
   @page.add(annotations.badge(at, center), Rect.centered(center, vec2(22.0, 22.0)))
   if group.size > 1 {
     @paragraph(indent, :strong, "The loops can't tell these {group.size} apart:")
@@ -118,10 +131,11 @@ fn Column.suspects(edit self, survey: Survey, at: Size, group: [Size]) {
 }
 
 fn Column.closure(edit self, survey: Survey, index: Size, closure: Closure) {
+  @begin_entry()
   error = wording.signed_millimeters(closure.error)
   style = if closure.passes { Style.strong } else { Style.alarm }
   name = wording.loop_name(index)
-  write(edit @page, vec2(0.0, @y), style, name)
+  write(edit @page, vec2(@x, @y), style, name)
   left = max(indent, 6.0 + width_of(name, style))
   @paragraph(left, style, if closure.passes { error } else { "{error}, out of tolerance" })
   @paragraph(left, :plain, wording.route(survey, closure.steps))
@@ -131,7 +145,7 @@ fn Column.closure(edit self, survey: Survey, index: Size, closure: Closure) {
 
 fn Column.paragraph(edit self, left: F64, style: Style, text: Str) {
   for line in wrapping.at_spaces(text, list_width - left, part => width_of(part, style)) {
-    write(edit @page, vec2(left, @y), style, line)
+    write(edit @page, vec2(@x + left, @y), style, line)
     @y += line_height * style.scale
   }
 }
