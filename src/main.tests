@@ -47,3 +47,29 @@ test "the tolerance is in millimeters, to a tenth" with scenarios {
     expect run_command("in.csv --tolerance {each("-1", "3.95", "wide")}").exit_code == 2
   })
 }
+
+const harbor: [u8] = embed "../examples/harbor.csv"
+
+test "the README's example finds its one bad line" with scenarios {
+  with_tool(() => {
+    result = run_command("", input: harbor.utf8() else panic("the example is text"))
+    expect result.stderr
+      == "2 of 8 loops are outside ±3.0 mm. 1 measurement is suspect. "
+        + "Nothing checks 3 dangling runs.\n"
+    expect result.stdout.contains(">27 measurements − 21 marks + 2 networks = 8 loops<")
+    expect result.stdout.contains(">+12.3 mm<")  // Lines 6 + 9 - 14 - 13, added by hand.
+    expect result.stdout.contains(">line 9: North Quay → Pier Root, +0.4810 m</text>")
+  })
+}
+
+test "a damaged file is drawn or refused, and never crashes" (position: u8, byte: u8?)
+    with scenarios {
+  var input = copy triangle.bytes
+  at = Int(position) % input.size
+  if byte is some(new_byte) { input[at] = new_byte } else { input.truncate(at) }
+  with_tool(() => {
+    scenarios.write_file("damaged.csv", input)
+    result = run_command("damaged.csv")
+    expect result.exit_code == if result.stdout.is_empty() { 1 } else { 0 }
+  })
+}

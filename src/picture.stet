@@ -18,7 +18,7 @@ pub fn svg(survey: Survey, findings: Findings) -> Text {
   var network = chart.draw(survey, findings, placed)
   annotations.draw(edit network, survey, findings, placed)
   heading = report.heading(survey, findings)
-  lists = report.lists(survey, findings, max(network.bounds().size().y, 800.0))
+  lists = report.lists(survey, findings, max(network.bounds().size().y, 1000.0))
 
   (heading_size, chart_size) = (heading.bounds().size(), network.bounds().size())
   lists_size = lists.bounds().size()

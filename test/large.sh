@@ -1,0 +1,24 @@
+#!/bin/sh
+# Runs the built program, $PROGRAM, on surveys that are far larger than a harbor's.
+set -eu
+
+# A mesh of 70 by 70 marks, with one measurement in the middle that's 20 mm out.
+awk 'BEGIN {
+  print "from,to,rise_m"
+  for (x = 0; x < 70; x++) for (y = 0; y < 69; y++) {
+    print x "-" y "," x "-" y + 1 "," (x == 35 && y == 35 ? "0.27" : "0.25")
+    print y "-" x "," y + 1 "-" x ",-0.5"
+  }
+}' > mesh.csv
+"$PROGRAM" mesh.csv -o mesh.svg 2> err
+grep -qx '2 of 4,761 loops are outside ±3.0 mm. 1 measurement is suspect.' err
+grep -q "35-35 → 35-36, +0.2700 m</title><path class='run suspect'" mesh.svg
+
+# One loop of 20,000 runs, whose sum would drift if it weren't exact.
+awk 'BEGIN {
+  print "from,to,rise_m"
+  for (i = 1; i < 20000; i++) print "M" i - 1 ",M" i ",0.1001"
+  print "M0,M19999,2001.8999"
+}' > ring.csv
+"$PROGRAM" ring.csv --tolerance 0 -o ring.svg 2> err
+grep -qx 'Every loop closes within ±0.0 mm.' err
