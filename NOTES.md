@@ -21,3 +21,17 @@
 5. Suspects that the loops can't tell apart are always shown together.
 6. The picture leaves nothing out: it has every mark, every run and every loop's error.
 7. A line that can't be read exactly is refused by its number. It's never rounded or skipped.
+
+## Other rules
+- A loop's length is its number of runs. Among equally short loops, those made of earlier lines win,
+  so repeats of a measurement are each compared with the first. Reordering the file can therefore
+  change a verdict that's near the tolerance.
+- Only the chosen loops are judged. A longer way around may add up to more than the tolerance.
+- A loop is added up in the direction of its earliest line. An error equal to the tolerance passes.
+- There are no suspects while every loop passes.
+- The only link between two groups of loops is dangling too, since nothing checks it.
+- Names are trimmed, and an accent matches however it's encoded. Case matters: BM1 isn't bm1.
+- A measurement from a mark to itself, a name that's blank or has a control character, and a file
+  with no measurements are refused. Blank lines are passed over, but count in line numbers.
+- `--out` may not name the same file as FILE.
+- The same input always gives the same picture.
