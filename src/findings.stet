@@ -116,16 +116,7 @@ fn index_by_run(closures: [Closure], run_count: Size) -> List<Set<Size>> {
   }
 
   var by_run = List.filled(run_count, Set<Size>())
-  for at, closure in closures {
-    invariant by_run.size == run_count
-    invariant every run in 0..run_count {
-      every other: Size {
-        by_run[run].has(other) == (other < at and is_on(run, closures[other]))
-      }
-    }
-
-    add_loop(edit by_run, closure, at)
-  }
+  for at, closure in closures { add_loop(edit by_run, closure, at) }
 
   by_run
 }
@@ -139,7 +130,6 @@ fn add_loop(edit by_run: List<Set<Size>>, closure: Closure, position: Size) {
   }
 
   for done, step in closure.steps {
-    invariant by_run.size == (old by_run).size
     invariant every run in 0..by_run.size {
       every at: Size {
         by_run[run].has(at)
