@@ -9,12 +9,19 @@ pub const piece_length = 20.0
 
 const cell_size = 32.0
 
-// Each square cell lists the pieces that come within reach of it, so a query reads just one.
-pub type Board { cells: Map<Cell, List<Segment>> }
+// Each square cell lists the pieces and the arcs' ends that come within reach of it, so a query
+// reads just one.
+pub type Board { cells: Map<Cell, List<Segment>>, ends: Map<Cell, List<Point>> }
 
-pub fn Board.new() -> Board { Board { cells: Map() } }
+pub fn Board.new() -> Board { Board { cells: Map(), ends: Map() } }
 
 pub fn Board.add(edit self, arc: Arc) {
+  for end in [arc.from, arc.to] {
+    for cell in Rect.around([end]).grown(reach).cells(cell_size) {
+      _ = @ends.get_or_insert(cell, []).push_unique(end)
+    }
+  }
+
   points = arc.points(piece_length)
   for at in 1..points.size {
     piece = Segment { from: points[at - 1], to: points[at] }
@@ -30,6 +37,12 @@ pub fn Board.clearance(self, point: Point) -> F64 {
   var nearest = reach
   for piece in pieces { nearest = min(nearest, piece.distance_to(point)) }
   nearest
+}
+
+// Whether an arc ends within this distance, which has to be no more than `reach`.
+pub fn Board.has_mark_near(self, point: Point, within: F64) -> Bool {
+  ends = @ends.get(cell_of(point, cell_size)) else return false
+  ends.any(end => geometry.distance(end, point) < within)
 }
 
 // How many lines a segment crosses. It has to be no longer than `reach`.

@@ -16,3 +16,8 @@ test "a line is crossed once, even at a joint between its pieces" (x: i8) {
   expect board_with_floor().crossings(across) == 1
   expect board_with_floor().crossings(Segment { ..across, to: vec2(F64(x), -1.0) }) == 0
 }
+
+test "an arc's ends count as marks, and the rest of it doesn't" {
+  expect board_with_floor().has_mark_near(vec2(each(-200.0, 200.0), 25.0), 26.0)
+  expect not board_with_floor().has_mark_near(vec2(170.0, 0.0), 26.0)
+}

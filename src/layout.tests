@@ -22,8 +22,7 @@ fn crossings(layout: Layout) -> Int {
   count
 }
 
-test "each run joins its own marks, and no mark or run hides another" (sample: model.Sample) {
-  measured = model.survey_of(sample)
+fn expect_nothing_hidden(measured: Survey) {
   layout = layout_of(measured)
   for at, run in measured.runs {
     arc = layout.arcs[at]
@@ -37,6 +36,15 @@ test "each run joins its own marks, and no mark or run hides another" (sample: m
   for at, point in layout.marks {
     expect layout.marks[..at].all(other => distance(point, other) > 20.0)
   }
+}
+
+test "each run joins its own marks, and no mark or run hides another" (sample: model.Sample) {
+  expect_nothing_hidden(model.survey_of(sample))
+}
+
+test "a spur that's shut inside a loop doesn't escape by landing on a mark" {
+  rows = "3,4,0 3,4,0 6,0,0 1,4,0 2,4,0 6,1,0 2,4,0 4,5,0 3,5,0 3,4,0 4,2,0"
+  expect_nothing_hidden(model.survey_from(rows))
 }
 
 test "the largest loop is a circle, wherever it is in the file" {

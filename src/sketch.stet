@@ -12,6 +12,11 @@ import ./survey { Run, Survey }
 const crossing_cost = 25.0
 const overlap_cost = 15.0
 
+// A crossing is only untidy. A line through a mark shows a connection that isn't there, and a mark
+// on a mark hides one of them.
+const false_joint_cost = 60.0
+const hidden_mark_cost = 1000.0
+
 pub type Sketch {
   runs: [Run],
   findings: read Findings,
@@ -267,8 +272,16 @@ fn Sketch.crowding(self, arcs: [Arc], is_tied_at_end: Bool, budget: F64) -> F64 
       var from_tie = geometry.distance(point, start)
       if is_tied_at_end { from_tie = min(from_tie, geometry.distance(point, end)) }
       wanted = if is_mark { board.reach } else { min(board.reach, 0.75 * from_tie) }
-      shortage = max(0.0, 1.0 - @board.clearance(point) / wanted)
-      cost += shortage * shortage * if is_mark { 20.0 } else { 3.0 }
+      clearance = @board.clearance(point)
+      cost += max(0.0, 1.0 - clearance / wanted).powi(2) * if is_mark { 20.0 } else { 3.0 }
+      if is_mark and @board.has_mark_near(point, 26.0) { cost += hidden_mark_cost }
+      is_false_joint = if is_mark {
+        clearance < 10.0
+      } else {
+        from_tie > 13.0 and @board.has_mark_near(point, 13.0)
+      }
+
+      if is_false_joint { cost += false_joint_cost }
     }
   }
 
