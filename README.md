@@ -50,4 +50,4 @@ Only tested:
 
 The layout is a search, so runs can cross even where they needn't. A harbor's survey takes under a
 second, and a mesh of 10,000 measurements about 3 seconds. Tangled or larger ones are much slower:
-3,000 measurements between random marks take 45 seconds, and a mesh of 39,000 two minutes.
+3,000 measurements between random marks take 50 seconds and 700 MB, and a mesh of 39,000 takes 90.
