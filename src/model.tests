@@ -1,5 +1,6 @@
 // Small generated surveys, and slow, obvious answers about them, written from the spec. A set of
 // runs is an Int with a bit for each.
+import random
 import ./survey { Run, Survey }
 
 // Few marks and small rises make repeats, ties and errors at the tolerance common.
@@ -17,6 +18,21 @@ pub fn survey_of(sample: Sample) -> Survey {
   }
 
   Survey { marks: List.filled_by(7, mark => "M{mark}"), runs }
+}
+
+// A generated Sample is often too small to have loops that share runs. This has about this many
+// marks, and exactly this many runs, with small errors and one that may be a blunder.
+pub fn tangle(seed: u64, mark_count: Size, run_count: Size) -> Survey {
+  var rng = random.new(seed)
+  blunder = rng.below(run_count)
+  rows = List.filled_by(run_count, at => {
+    from = rng.below(mark_count)
+    to = (from + 1 + rng.below(mark_count - 1)) % mark_count
+    error = rng.below(3) - 1 + if at == blunder { rng.below(12) } else { 0 }
+    "M{from},M{to},{survey.Meters.units(1000 * (to - from) + error)}"
+  })
+
+  survey_from(rows.join(" "))
 }
 
 // Reads rows such as "A,B,1.5", with spaces between them.

@@ -1,0 +1,118 @@
+// These tests read the finished picture back, and check where things are on its chart.
+import ./loops { Step }
+import ./model
+import ./picture
+import ./viewer { Chart, DrawnRun, Region, Spot, approach, distance, end_of, slack }
+
+// A survey, with what was found in it and what its picture shows.
+data Scene { measured: Survey, found: Findings, seen: Chart }
+
+fn scene_of(measured: Survey, tolerance: Size) -> Scene {
+  found = findings.examine(measured, tolerance)
+  Scene { measured, found, seen: viewer.chart(picture.svg(measured, found)) }
+}
+
+fn Scene.drawn(self, run: Size) -> DrawnRun {
+  title = "line {@measured.runs[run].line}: "
+  @seen.runs.first_where(drawn => drawn.title.starts_with(title)) else panic("a run is missing")
+}
+
+// Where the first run that has this mark puts it.
+fn Scene.spot(self, mark: Size) -> Spot {
+  run = @measured.runs.find_where(each => each.from == mark or each.to == mark)
+    else panic("a file's marks are all on runs")
+  if @measured.runs[run].from == mark { @drawn(run).trace[0] } else { end_of(@drawn(run).trace) }
+}
+
+// Whether the spots are all on these lines.
+fn are_on(spots: [Spot], lines: [List<Spot>]) -> Bool {
+  spots.all(spot => lines.any(line => approach(line, spot).gap < slack))
+}
+
+// The shading whose outline is these runs, and no more.
+fn Scene.region(self, steps: [Step]) -> Region {
+  lines = steps.map(step => @drawn(step.run).trace)
+  @seen.regions.first_where(region => {
+    are_on(region.trace, lines) and lines.all(line => are_on(line, [region.trace]))
+  }) else panic("a loop isn't shaded")
+}
+
+fn Scene.expect_runs_join_their_marks(self) {
+  expect @seen.runs.size == @measured.runs.size and @seen.dots.size == @measured.marks.size
+  for mark in 0..@measured.marks.size {
+    expect @seen.dots.count(dot => distance(dot, @spot(mark)) < 12.0) == 1
+    expect @seen.dots.any(dot => distance(dot, @spot(mark)) < slack)
+  }
+
+  for at, run in @measured.runs {
+    drawn = @drawn(at)
+    expect drawn.title.contains(": {@measured.marks[run.from]} → {@measured.marks[run.to]}, ")
+    expect distance(drawn.trace[0], @spot(run.from)) < slack
+    expect distance(end_of(drawn.trace), @spot(run.to)) < slack
+  }
+}
+
+// An arrowhead's tip is the corner that's on the line.
+fn Scene.expect_arrows_point_as_measured(self) {
+  for drawn in @seen.runs {
+    [tip, left, right] = drawn.arrow.sorted_by(corner => approach(drawn.trace, corner).gap)
+      else panic("an arrowhead has three corners")
+    base = left.mix(right, 0.5)
+    along = approach(drawn.trace, tip.mix(base, 0.5))
+    expect along.gap < slack
+    expect (tip - base).normalize_or_zero().dot(along.heading) > 0.95
+  }
+}
+
+fn Scene.expect_only_suspects_highlighted(self) {
+  count = @found.suspects.sum(group => group.size)
+  expect @seen.glows.size == count and @seen.badges.size == count
+  for at, group in @found.suspects {
+    for run in group {
+      drawn = @drawn(run)
+      expect drawn.class == "run suspect" and @seen.glows.has(drawn.trace)
+      expect @seen.badges.any(
+        badge => badge.name == "S{at + 1}" and are_on([badge.center], [drawn.trace])
+      )
+    }
+  }
+
+  // A badge on a mark could belong to any of its runs.
+  for badge in @seen.badges {
+    expect @seen.dots.all(dot => distance(dot, badge.center) > 10.0)
+  }
+}
+
+fn Scene.expect_loops_shaded_by_verdict(self) {
+  expect @seen.regions.size == @found.closures.size
+  for closure in @found.closures {
+    expect @region(closure.steps).class == if closure.passes { "loop" } else { "loop failing" }
+  }
+}
+
+fn Scene.expect_all_in_place(self) {
+  @expect_runs_join_their_marks()
+  @expect_arrows_point_as_measured()
+  @expect_only_suspects_highlighted()
+  @expect_loops_shaded_by_verdict()
+}
+
+const harbor: [u8] = embed "../examples/harbor.csv"
+
+test "everything is in its place in the example" {
+  scene = scene_of(survey.parse(harbor.utf8() else panic("the example is text")), 30)
+  expect scene.seen.badges.size == 1
+  scene.expect_all_in_place()
+}
+
+test "everything is in its place with several groups of suspects" {
+  scene = scene_of(model.survey_from("C,D,-0.002 D,A,0 A,B,0.0035 B,C,0 A,C,0.0001 B,Gauge,1"), 30)
+  expect scene.found.suspects == [[2, 3], [4]]
+  scene.expect_all_in_place()
+}
+
+test "everything is in its place in a tangled survey" (seed: u64) {
+  for (mark_count, run_count) in [(4, 7), (7, 11), (12, 16)] {
+    scene_of(model.tangle(seed, mark_count, run_count), 3).expect_all_in_place()
+  }
+}

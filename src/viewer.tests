@@ -1,0 +1,219 @@
+// Reads a picture back from its SVG, as a viewer would show it. This follows the SVG standard and
+// shares no geometry with the code that draws. All points are the page's.
+import math { tau }
+import vectors { Vec2, vec2 }
+
+pub type Spot = Vec2<F64>
+
+// The file gives coordinates to a tenth of a pixel, and an arc is worked out from those.
+pub const slack = 0.5
+
+// A line, as points that are close enough together to be joined straight.
+pub type Trace = List<Spot>
+
+pub data Box { low: Spot, high: Spot }
+pub data DrawnRun { title: Text, class: Text, trace: Trace, arrow: Trace }
+pub data Region { class: Text, trace: Trace }
+pub data Badge { name: Text, center: Spot }
+
+// `leader` is the line from a label to what it describes, if it has one.
+pub data Name { text: Text, box: Box, leader: Trace? }
+pub data Tag { class: Text, name: Text, error: Text, box: Box, leader: Trace? }
+
+// Each list is in the order of painting.
+pub data Chart {
+  regions: List<Region> = [],
+  glows: List<Trace> = [],
+  runs: List<DrawnRun> = [],
+  dots: List<Spot> = [],
+  badges: List<Badge> = [],
+  tags: List<Tag> = [],
+  names: List<Name> = [],
+}
+
+// The page has the heading, the chart and the lists, in that order.
+pub fn chart(svg: Str) -> Chart {
+  elements = panels(svg)[1]
+  var seen = Chart {}
+  for at, element in elements {
+    rest = elements[at + 1..]
+    match element.kind() {
+      "path loop" => seen.regions.push(Region { class: element.class(), trace: element.trace() })
+      "path glow" => seen.glows.push(element.trace())
+      "title " => seen.runs.push(read_run(element, rest))
+      "circle mark" => seen.dots.push(element.spot("cx", "cy"))
+      "g badge" => seen.badges.push(read_badge(rest))
+      "g tag" => seen.tags.push(read_tag(element, rest))
+      "text name" => {
+        leader = if elements[at - 1].kind() == "circle tip" {
+          elements[at - 2].trace()
+        } else {
+          none
+        }
+
+        seen.names.push(Name { text: element.text, box: element.text_box(), leader })
+      }
+      else => {}
+    }
+  }
+
+  seen
+}
+
+fn read_run(title: Element, rest: [Element]) -> DrawnRun {
+  [line, arrow, ..] = rest else panic("a run has a line and an arrowhead")
+  expect arrow.class() == line.class().replace("run", "arrow")
+  DrawnRun { title: title.text, class: line.class(), trace: line.trace(), arrow: arrow.trace() }
+}
+
+fn read_badge(rest: [Element]) -> Badge {
+  [disk, name, ..] = rest else panic("a badge has a disk and a name")
+  center = disk.spot("cx", "cy")
+  expect distance(name.spot("x", "y"), center) < disk.number("r") / 2.0
+  Badge { name: name.text, center }
+}
+
+fn read_tag(group: Element, rest: [Element]) -> Tag {
+  has_leader = rest[0].kind() == "path leader"
+  [frame, name, error, ..] =
+    rest[if has_leader { 2 } else { 0 }..] else panic("a tag has a frame and two lines")
+  low = frame.spot("x", "y")
+  box = Box { low, high: low + vec2(frame.number("width"), frame.number("height")) }
+  expect box.distance_to(name.spot("x", "y")) == 0.0
+    and box.distance_to(error.spot("x", "y")) == 0.0
+  leader = if has_leader { rest[0].trace() } else { none }
+  Tag { class: group.class(), name: name.text, error: error.text, box, leader }
+}
+
+data Element { name: Text, attributes: Map<Text, Text>, text: Text, origin: Spot }
+
+// The elements of each group that's moved into place on the page.
+fn panels(svg: Str) -> List<List<Element>> {
+  var found = List<List<Element>>(), origin = Spot.zero()
+  for piece in svg.split('<') {
+    if piece.is_empty() or piece.starts_with("/") { continue }
+    element = read_element(piece, origin)
+    if element.attributes.get("transform") is some(move) {
+      [x, y] = numbers(move.trim_prefix("translate(").trim_suffix(")")) else panic("not a shift")
+      origin = vec2(x, y)
+      found.push([])
+    } else if not found.is_empty() {
+      found[found.size - 1].push(element)
+    }
+  }
+
+  found
+}
+
+// Reads what comes between one `<` and the next.
+fn read_element(piece: Str, origin: Spot) -> Element {
+  (inside, some(text)) = piece.cut('>') else panic("a tag isn't closed")
+  (name, rest) = inside.cut(' ')
+  quoted = (rest else "").replace("\"", "'")
+  parts = quoted.split('\'').list()
+  var attributes = Map<Text, Text>()
+  for at in 1..parts.size by 2 {
+    attributes[parts[at - 1].trim().trim_suffix("=")] = parts[at]
+  }
+
+  Element { name, attributes, text, origin }
+}
+
+fn numbers(text: Str) -> List<F64> {
+  text.words().map(word => word.to_float() else panic("{word} isn't a number"))
+}
+
+fn Element.class(self) -> Text { @attributes.get("class") else "" }
+
+// Its name and its first class.
+fn Element.kind(self) -> Text { "{@name} {@class().cut(' ').0}" }
+
+fn Element.number(self, name: Str) -> F64 { numbers(@attributes[name])[0] }
+
+fn Element.spot(self, x: Str, y: Str) -> Spot { @origin + vec2(@number(x), @number(y)) }
+
+// Roughly what a centered line of 12-pixel text covers.
+fn Element.text_box(self) -> Box {
+  half = 3.0 * F64(@text.char_count())
+  Box { low: @spot("x", "y") - vec2(half, 9.0), high: @spot("x", "y") + vec2(half, 1.0) }
+}
+
+fn Element.trace(self) -> Trace {
+  var trace = List<Spot>()
+  commands = @attributes["d"].trim_prefix("M").trim_suffix("Z").replace("A", "L")
+  for command in commands.split('L') {
+    match numbers(command) {
+      [x, y] => trace.push(@origin + vec2(x, y))
+      [radius, _, _, large, sweep, x, y] => {
+        from = trace[trace.size - 1]
+        trace.extend(arc_to(from, @origin + vec2(x, y), radius, large == 1.0, sweep == 1.0))
+      }
+      else => panic("{command} isn't a line or an arc")
+    }
+  }
+
+  trace
+}
+
+// The points after `from` on an arc, as in appendix B.2.4 of SVG 2.
+fn arc_to(from: Spot, to: Spot, radius: F64, is_large: Bool, is_clockwise: Bool) -> Trace {
+  half = (to - from).scale(0.5)
+  depth = max(0.0, radius.powi(2) / half.length_squared() - 1.0).sqrt()
+  center =
+    from + half + vec2(-half.y, half.x).scale(if is_large == is_clockwise { -depth } else { depth })
+  (first, last) = (from - center, to - center)
+  clockwise = first.cross(last).atan2(first.dot(last)).floor_mod(tau)
+  turn = if is_clockwise { clockwise } else { clockwise - tau }
+  count = (turn.abs() * radius.sqrt() * 1.5).to_int_clamped(2, 1000)
+  List.filled_by(count, at => {
+    angle = turn * F64(at + 1) / F64(count)
+    center + first.rotate(vec2(angle.cos(), angle.sin()))
+  })
+}
+
+pub fn distance(a: Spot, b: Spot) -> F64 { (a - b).length() }
+
+pub fn Box.center(self) -> Spot { @low.mix(@high, 0.5) }
+
+pub fn Box.distance_to(self, spot: Spot) -> F64 { distance(spot, spot.max(@low).min(@high)) }
+
+pub fn end_of(trace: [Spot]) -> Spot { trace[trace.size - 1] }
+
+// How far a spot is from a line, and the way that the line is heading where it's nearest.
+pub data Approach { gap: F64, heading: Spot }
+
+pub fn approach(trace: [Spot], spot: Spot) -> Approach {
+  var nearest = Approach { gap: F64.infinity(), heading: Spot.zero() }
+  for at in 1..trace.size {
+    (from, to) = (trace[at - 1], trace[at])
+    heading = (to - from).normalize_or_zero()
+    gap = distance(
+      spot,
+      from + heading.scale((spot - from).dot(heading).clamp(0.0, distance(from, to))),
+    )
+    if gap < nearest.gap { nearest = Approach { gap, heading } }
+  }
+
+  nearest
+}
+
+// Whether the even-odd rule paints this spot: the outline goes around it an odd number of times.
+pub fn Region.covers(self, spot: Spot) -> Bool {
+  var turned = 0.0
+  for at, corner in @trace {
+    (from, to) = (corner - spot, @trace[(at + 1) % @trace.size] - spot)
+    turned += from.cross(to).atan2(from.dot(to))
+  }
+
+  (turned / tau).round().to_int_clamped() % 2 != 0
+}
+
+test "an arc goes the way that its flags say" {
+  seen = chart(
+    "<g transform='translate(0 0)'></g><g transform='translate(5 5)'>"
+      + "<path class='loop' d='M0 0A10 10 0 0 1 10 10L0 10Z'/></g>"
+  )
+  region = seen.regions[0]
+  expect approach(region.trace, vec2(12.07, 7.93)).gap < slack
+  expect region.covers(vec2(11.0, 9.0)) and not region.covers(vec2(14.0, 6.0))
+}
