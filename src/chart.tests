@@ -52,6 +52,17 @@ fn Scene.expect_runs_join_their_marks(self) {
   }
 }
 
+// Two lines that are this close for all their length look like one.
+fn Scene.expect_no_run_hidden(self) {
+  for at, drawn in @seen.runs {
+    for other in @seen.runs[..at] {
+      expect (drawn.trace + other.trace).any(spot => {
+        max(approach(drawn.trace, spot).gap, approach(other.trace, spot).gap) > 4.0
+      })
+    }
+  }
+}
+
 // An arrowhead's tip is the corner that's on the line.
 fn Scene.expect_arrows_point_as_measured(self) {
   for drawn in @seen.runs {
@@ -92,6 +103,7 @@ fn Scene.expect_loops_shaded_by_verdict(self) {
 
 fn Scene.expect_all_in_place(self) {
   @expect_runs_join_their_marks()
+  @expect_no_run_hidden()
   @expect_arrows_point_as_measured()
   @expect_only_suspects_highlighted()
   @expect_loops_shaded_by_verdict()
@@ -112,7 +124,13 @@ test "everything is in its place with several groups of suspects" {
 }
 
 test "everything is in its place in a tangled survey" (seed: u64) {
-  for (mark_count, run_count) in [(4, 7), (7, 11), (12, 16)] {
+  for (mark_count, run_count) in [(4, 7), (7, 11), (12, 20)] {
     scene_of(model.tangle(seed, mark_count, run_count), 3).expect_all_in_place()
   }
+}
+
+test "a repeat that's short of room isn't drawn along the first measurement" {
+  rows = "8,10,0 8,7,0 6,4,0 1,2,0 7,1,0 8,11,0 0,4,0 3,10,0 3,11,0 11,9,0 3,0,0 11,10,0 2,5,0 "
+    + "8,6,0 1,10,0 11,10,0 7,3,0 9,11,0 5,0,0 5,4,0 6,7,0 9,6,0 6,11,0 5,8,0"
+  scene_of(model.survey_from(rows), 3).expect_all_in_place()
 }

@@ -13,8 +13,9 @@ const crossing_cost = 25.0
 const overlap_cost = 15.0
 
 // A crossing is only untidy. A line through a mark shows a connection that isn't there, and a mark
-// on a mark hides one of them.
+// on a mark, or a run along a run, hides one of them.
 const false_joint_cost = 60.0
+const hidden_run_cost = 100.0
 const hidden_mark_cost = 1000.0
 
 pub type Sketch {
@@ -255,6 +256,12 @@ fn Sketch.cheapest(self, options: [Shape], is_tied_at_end: Bool, extra: fn(Shape
 fn Sketch.crowding(self, arcs: [Arc], is_tied_at_end: Bool, budget: F64) -> F64 {
   (start, end) = (arcs[0].from, arcs[arcs.size - 1].to)
   var cost = 0.0, previous = arcs[0].at(1.0 / arcs[0].length())
+
+  // A longer stretch can't hide like this without putting a mark on the line.
+  if arcs.size == 1 and [0.3, 0.5, 0.7].all(part => @board.clearance(arcs[0].at(part)) < 6.0) {
+    cost += hidden_run_cost
+  }
+
   for index, arc in arcs {
     points = arc.points(board.piece_length)
     for at in 1..points.size {
