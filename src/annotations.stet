@@ -1,6 +1,7 @@
 // The writing on the chart: each loop's error, each mark's name and each suspect's group.
 import markup
 import vectors { vec2 }
+import ./chart
 import ./drawing { Drawing, px }
 import ./findings { Closure, Findings }
 import ./geometry { Point, Rect }
@@ -44,19 +45,26 @@ pub fn draw(edit writing: Drawing, survey: Survey, findings: Findings, placed: L
   }
 }
 
-// For each loop, a spot that's inside it, and not inside a smaller neighbor.
+// For each loop, a spot that's inside it, and not inside a loop that's shaded over it.
 fn loop_spots(placer: Placer, findings: Findings, placed: Layout) -> List<Point> {
   outlines = findings.closures.map(closure => geometry.outline(placed.arcs_along(closure.steps)))
-  areas = outlines.map(outline => geometry.signed_area(outline).abs())
-  List.filled_by(outlines.size, index => {
-    var neighbors = Set<Size>()
-    for step in findings.closures[index].steps {
-      neighbors.add_all(findings.loops_of_run[step.run])
+  order = chart.shading_order(outlines)
+  bounds = order.map(index => Rect.around(outlines[index]))
+  var spots = List.filled(outlines.size, Point.zero())
+  for layer, index in order {
+    var above = List<Size>()
+    for other in layer + 1..order.size {
+      if bounds[other].overlaps(bounds[layer]) { above.push(other) }
     }
 
-    smaller = neighbors.filter(other => areas[other] < areas[index])
-    placer.roomiest_spot(outlines[index], smaller.map(other => outlines[other]))
-  })
+    spots[index] = placer.roomiest_spot(outlines[index], spot => {
+      above.any(
+        other => bounds[other].has(spot) and geometry.encloses(outlines[order[other]], spot)
+      )
+    })
+  }
+
+  spots
 }
 
 fn tag_size(closure: Closure) -> Point {

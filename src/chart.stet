@@ -3,7 +3,7 @@ import markup
 import vectors { vec2 }
 import ./drawing { Drawing, px, xy }
 import ./findings { Findings }
-import ./geometry { Arc, Rect }
+import ./geometry { Arc, Point, Rect }
 import ./layout { Layout }
 import ./survey { Survey }
 import ./wording
@@ -35,17 +35,18 @@ pub fn draw(survey: Survey, findings: Findings, placed: Layout) -> Drawing {
   chart
 }
 
-// The widest go underneath, so that a loop inside another keeps its own color.
 fn shade_loops(edit chart: Drawing, findings: Findings, placed: Layout) {
-  var regions = findings.closures.map(closure => {
-    arcs = placed.arcs_along(closure.steps)
-    (geometry.signed_area(geometry.outline(arcs)).abs(), arcs, closure.passes)
-  })
-
-  regions.sort_by(region => -region.0)
-  for (_, arcs, passes) in regions {
-    chart.add(shading(arcs, passes), Rect.around(geometry.outline(arcs)))
+  arcs = findings.closures.map(closure => placed.arcs_along(closure.steps))
+  outlines = arcs.map(around => geometry.outline(around))
+  for index in shading_order(outlines) {
+    chart.add(shading(arcs[index], findings.closures[index].passes), Rect.around(outlines[index]))
   }
+}
+
+// The widest go underneath, so that a loop inside another keeps its own color.
+pub fn shading_order(outlines: [List<Point>]) -> List<Size> {
+  areas = outlines.map(outline => geometry.signed_area(outline).abs())
+  List.filled_by(outlines.size, index => Size(index)).sorted_by(index => -areas[index])
 }
 
 pub fn shading(arcs: [Arc], passes: Bool) -> Html {

@@ -101,12 +101,51 @@ fn Scene.expect_loops_shaded_by_verdict(self) {
   }
 }
 
+// A reader takes an error for the loop that shows at its middle, or where its leader points.
+fn Scene.expect_errors_in_their_loops(self) {
+  expect @seen.tags.size == @found.closures.size
+  for index, closure in @found.closures {
+    tag = @seen.tags.first_where(each => each.name == "L{index + 1}") else panic("no tag")
+    expect tag.error == wording.signed_millimeters(closure.error)
+    var spot = tag.box.center()
+    if tag.leader is some(leader) {
+      expect tag.box.distance_to(leader[0]) < slack
+      spot = end_of(leader)
+    }
+
+    own = @region(closure.steps)
+    expect own.covers(spot)
+    expect @shows(own, spot) or not @has_room_showing(own)
+  }
+}
+
+fn Scene.shows(self, region: Region, spot: Spot) -> Bool {
+  @seen.regions.last_where(each => each.covers(spot)) == region
+}
+
+// Where runs cross, smaller loops can cover a loop completely. This says whether a disk 20 pixels
+// wide fits against one of its runs, in a part that they leave showing.
+fn Scene.has_room_showing(self, region: Region) -> Bool {
+  for at in 1..region.trace.size {
+    (from, to) = (region.trace[at - 1], region.trace[at])
+    across = (to - from).normalize_or_zero().perpendicular()
+    for spot in [10.0, -10.0].map(side => from.mix(to, 0.5) + across.scale(side)) {
+      if @shows(region, spot) and @seen.runs.all(run => approach(run.trace, spot).gap > 9.5) {
+        return true
+      }
+    }
+  }
+
+  false
+}
+
 fn Scene.expect_all_in_place(self) {
   @expect_runs_join_their_marks()
   @expect_no_run_hidden()
   @expect_arrows_point_as_measured()
   @expect_only_suspects_highlighted()
   @expect_loops_shaded_by_verdict()
+  @expect_errors_in_their_loops()
 }
 
 const harbor: [u8] = embed "../examples/harbor.csv"
@@ -132,5 +171,15 @@ test "everything is in its place in a tangled survey" (seed: u64) {
 test "a repeat that's short of room isn't drawn along the first measurement" {
   rows = "8,10,0 8,7,0 6,4,0 1,2,0 7,1,0 8,11,0 0,4,0 3,10,0 3,11,0 11,9,0 3,0,0 11,10,0 2,5,0 "
     + "8,6,0 1,10,0 11,10,0 7,3,0 9,11,0 5,0,0 5,4,0 6,7,0 9,6,0 6,11,0 5,8,0"
+  scene_of(model.survey_from(rows), 3).expect_all_in_place()
+}
+
+test "an error isn't put in a smaller loop that lies across its own" {
+  rows = each(
+    "1,6,0 4,5,0 0,2,0 4,6,0 3,4,0 5,2,0 4,1,0 3,6,0 1,0,0 2,6,0 1,3,0",
+    "1,2,0 2,11,0 3,0,0 1,4,0 1,7,0 10,0,0 2,0,0 2,3,0 3,11,0 3,11,0 8,1,0 3,4,0 11,1,0 11,5,0 "
+      + "8,10,0 3,9,0",
+  )
+
   scene_of(model.survey_from(rows), 3).expect_all_in_place()
 }

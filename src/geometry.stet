@@ -80,6 +80,10 @@ pub fn Rect.centered(center: Point, size: Point) -> Rect {
 
 pub fn Rect.center(self) -> Point { @low.mix(@high, 0.5) }
 
+pub fn Rect.has(self, point: Point) -> Bool {
+  @low.x <= point.x <= @high.x and @low.y <= point.y <= @high.y
+}
+
 pub fn Rect.overlaps(self, other: Rect) -> Bool {
   @low.x < other.high.x
     and other.low.x < @high.x

@@ -57,21 +57,34 @@ pub fn Placer.away_from(edit self, point: Point, size: Point) -> Label {
   @cheapest_around(point, size, [20.0, 34.0, 50.0, 75.0, 110.0])
 }
 
-// The spot inside an outline that's farthest from any line, and if possible not in one of `holes`.
-pub fn Placer.roomiest_spot(self, outline: [Point], holes: [List<Point>]) -> Point {
-  var spots = spots_across(outline)
-  for stride in [16.0, 8.0, 8.0, 4.0] {
-    best = @roomiest_of(spots, outline, holes)
-    spots = [best]
-      + List.filled_by(8, step => best + geometry.direction(F64(step) * tau / 8.0).scale(stride))
+// The spot inside an outline that's farthest from any line, and if possible isn't hidden.
+pub fn Placer.roomiest_spot(self, outline: [Point], is_hidden: fn(Point) -> Bool) -> Point {
+  var best = @roomiest_of(spots_across(outline), outline, is_hidden)
+  if best.fit is :hidden {
+    best = @roomiest_of([best.spot] + spots_along(outline), outline, is_hidden)
   }
 
-  @roomiest_of(spots, outline, holes)
+  for stride in [16.0, 8.0, 8.0, 4.0] {
+    around = List.filled_by(8, step => geometry.direction(F64(step) * tau / 8.0).scale(stride))
+    best = @roomiest_of([best.spot] + around.map(shift => best.spot + shift), outline, is_hidden)
+  }
+
+  best.spot
 }
 
-fn Placer.roomiest_of(self, spots: [Point], outline: [Point], holes: [List<Point>]) -> Point {
-  best = spots.max_by(spot => {
-    if not geometry.encloses(outline, spot) { return -1.0 }
+// From worst to best. An outline cuts corners, so a spot at a line may be on either side of it.
+type Fit = outside | at_a_line | hidden | showing
+
+data Choice { spot: Point, fit: Fit, room: F64 }
+
+fn Placer.roomiest_of(
+  self,
+  spots: [Point],
+  outline: [Point],
+  is_hidden: fn(Point) -> Bool,
+) -> Choice {
+  choices = spots.map(spot => {
+    if not geometry.encloses(outline, spot) { return Choice { spot, fit: :outside, room: 0.0 } }
     clearance = @lines.clearance(spot)
     room = if clearance < board.reach {
       clearance
@@ -79,11 +92,34 @@ fn Placer.roomiest_of(self, spots: [Point], outline: [Point], holes: [List<Point
       geometry.distance_to_outline(outline, spot)
     }
 
-    is_hidden = holes.any(hole => geometry.encloses(hole, spot))
-    if is_hidden { room / 10.0 } else { room }
+    fit = if room < 3.0 {
+      Fit.at_a_line
+    } else if is_hidden(spot) {
+      Fit.hidden
+    } else {
+      Fit.showing
+    }
+
+    Choice { spot, fit, room }
   })
 
-  best else panic("there are spots")
+  choices.max_by(choice => (Int(choice.fit), choice.room)) else panic("there are spots")
+}
+
+// Spots a little to each side of an outline, to find a small part of a loop that's left showing.
+fn spots_along(outline: [Point]) -> List<Point> {
+  var spots = List<Point>()
+  for at, from in outline {
+    to = outline[(at + 1) % outline.size]
+    across = (to - from).normalize_or_zero().perpendicular().scale(8.0)
+    count = (geometry.distance(from, to) / 8.0).ceil().to_int_clamped()
+    for piece in 0..count {
+      spot = from.mix(to, F64(piece) / F64(count))
+      spots.extend([spot + across, spot - across])
+    }
+  }
+
+  spots
 }
 
 // A grid would miss a thin loop, so these are spread along lines between its corners.

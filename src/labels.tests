@@ -33,11 +33,18 @@ test "the roomiest spot in a thin crescent is inside it" {
   outer = Arc { from: origin, to: vec2(200.0, 0.0), bend: 1.6 }
   arcs = [outer, Arc { ..outer, bend: 1.45 }.reversed()]
   outline = geometry.outline(arcs)
-  expect geometry.encloses(outline, Placer.new(arcs).roomiest_spot(outline, []))
+  expect geometry.encloses(outline, Placer.new(arcs).roomiest_spot(outline, _ => false))
 }
 
 test "the roomiest spot in a triangle is at its middle" {
   arcs = [line(0.0, 0.0, 120.0, 0.0), line(120.0, 0.0, 0.0, 90.0), line(0.0, 90.0, 0.0, 0.0)]
-  spot = Placer.new(arcs).roomiest_spot(geometry.outline(arcs), [])
+  spot = Placer.new(arcs).roomiest_spot(geometry.outline(arcs), _ => false)
   expect geometry.distance(spot, vec2(30.0, 30.0)) < 4.0
+}
+
+test "a small part that's left showing is better than a large one that's hidden" {
+  arcs = [line(0.0, 0.0, 900.0, 0.0), line(900.0, 0.0, 0.0, 900.0), line(0.0, 900.0, 0.0, 0.0)]
+  showing = Rect { low: vec2(100.0, 0.0), high: vec2(120.0, 20.0) }
+  spot = Placer.new(arcs).roomiest_spot(geometry.outline(arcs), each => not showing.has(each))
+  expect showing.has(spot)
 }
