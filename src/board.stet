@@ -45,6 +45,14 @@ pub fn Board.has_mark_near(self, point: Point, within: F64) -> Bool {
   ends.any(end => geometry.distance(end, point) < within)
 }
 
+// Whether an arc ends within this distance of an area, anywhere but at `own`. The same limit holds.
+pub fn Board.has_other_mark_near(self, area: Rect, within: F64, own: Point) -> Bool {
+  surroundings = area.grown(within)
+  area.cells(cell_size).any(cell => {
+    @ends.get(cell) is some(ends) and ends.any(end => end != own and surroundings.has(end))
+  })
+}
+
 // How many lines a segment crosses. It has to be no longer than `reach`.
 pub fn Board.crossings(self, segment: Segment) -> Size {
   pieces = @cells.get(cell_of(segment.from, cell_size)) else return 0

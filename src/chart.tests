@@ -101,6 +101,20 @@ fn Scene.expect_loops_shaded_by_verdict(self) {
   }
 }
 
+// A reader takes a name for the mark that its leader points to, or else for the nearest one.
+fn Scene.expect_names_at_their_marks(self) {
+  expect @seen.names.map(name => name.text).sorted() == @measured.marks.sorted()
+  for name in @seen.names {
+    own = @spot(@measured.marks.find(name.text) else panic("the name is a mark's"))
+    if name.leader is some(leader) {
+      expect name.box.distance_to(leader[0]) < 10.0 and distance(end_of(leader), own) < slack
+    } else {
+      nearest = @seen.dots.min_by(dot => name.box.distance_to(dot)) else panic("there are marks")
+      expect distance(nearest, own) < slack and name.box.distance_to(own) < 30.0
+    }
+  }
+}
+
 // A reader takes an error for the loop that shows at its middle, or where its leader points.
 fn Scene.expect_errors_in_their_loops(self) {
   expect @seen.tags.size == @found.closures.size
@@ -145,6 +159,7 @@ fn Scene.expect_all_in_place(self) {
   @expect_arrows_point_as_measured()
   @expect_only_suspects_highlighted()
   @expect_loops_shaded_by_verdict()
+  @expect_names_at_their_marks()
   @expect_errors_in_their_loops()
 }
 
@@ -182,4 +197,8 @@ test "an error isn't put in a smaller loop that lies across its own" {
   )
 
   scene_of(model.survey_from(rows), 3).expect_all_in_place()
+}
+
+test "a long name isn't put nearer to another mark than to its own" {
+  scene_of(model.tangle(22, 7, 11), 3).expect_all_in_place()
 }

@@ -147,6 +147,10 @@ fn Placer.cheapest_around(edit self, point: Point, size: Point, gaps: [F64]) -> 
       var cost = gap / 8.0 + if needs_line { 3.0 } else { 0.0 }
       if @covers_a_label(area) { cost += cover_cost }
       if cost >= least { continue }
+
+      // With no line, a label is read as the nearest mark's, and its text may not fill its area.
+      doubt = min(gap + 4.0 + size.x / 10.0, board.reach)
+      if not needs_line and @lines.has_other_mark_near(area, doubt, point) { continue }
       cost += @closeness_to_lines(area)
       if cost < least {
         least = cost

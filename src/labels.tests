@@ -48,3 +48,10 @@ test "a small part that's left showing is better than a large one that's hidden"
   spot = Placer.new(arcs).roomiest_spot(geometry.outline(arcs), each => not showing.has(each))
   expect showing.has(spot)
 }
+
+test "a name that would reach to the next mark is given a line to its own" {
+  corners = List.filled_by(12, at => geometry.direction(F64(at) * tau / 12.0).scale(45.0))
+  var placer =
+    Placer.new(corners.map(corner => Arc { from: corner, to: corner.scale(9.0), bend: 0.0 }))
+  expect placer.beside(origin, name_size).points_to == origin
+}

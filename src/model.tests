@@ -29,10 +29,15 @@ pub fn tangle(seed: u64, mark_count: Size, run_count: Size) -> Survey {
     from = rng.below(mark_count)
     to = (from + 1 + rng.below(mark_count - 1)) % mark_count
     error = rng.below(3) - 1 + if at == blunder { rng.below(12) } else { 0 }
-    "M{from},M{to},{survey.Meters.units(1000 * (to - from) + error)}"
+    "{mark_name(from)},{mark_name(to)},{survey.Meters.units(1000 * (to - from) + error)}"
   })
 
-  survey_from(rows.join(" "))
+  survey.parse("from,to,rise_m\n{rows.join("\n")}")
+}
+
+// A long name reaches toward other marks in the picture.
+fn mark_name(mark: Int) -> Text {
+  if mark % 3 == 0 { "M{mark}" } else { "Old Harbor Wall {mark}" }
 }
 
 // Reads rows such as "A,B,1.5", with spaces between them.
