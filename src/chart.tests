@@ -153,6 +153,16 @@ fn Scene.has_room_showing(self, region: Region) -> Bool {
   false
 }
 
+fn Scene.expect_no_label_covered(self) {
+  boxes = @seen.tags.map(tag => tag.box) + @seen.names.map(name => name.box)
+  for at, box in boxes {
+    expect not boxes[..at].any(other => other.overlaps(box))
+    expect (@seen.dots + @seen.badges.map(badge => badge.center)).all(
+      spot => box.distance_to(spot) > 0.0
+    )
+  }
+}
+
 fn Scene.expect_all_in_place(self) {
   @expect_runs_join_their_marks()
   @expect_no_run_hidden()
@@ -161,6 +171,7 @@ fn Scene.expect_all_in_place(self) {
   @expect_loops_shaded_by_verdict()
   @expect_names_at_their_marks()
   @expect_errors_in_their_loops()
+  @expect_no_label_covered()
 }
 
 const harbor: [u8] = embed "../examples/harbor.csv"

@@ -1,4 +1,5 @@
 import ./model
+import ./viewer
 
 // The page has the heading, the chart and the lists, in that order.
 fn chart_of(measured: Survey) -> Text {
@@ -54,4 +55,85 @@ test "each loop is labeled with its error, each mark with its name, and each sus
 
   for name in measured.marks { expect picture.count(">{name}</text>") == 1 }
   for at, group in found.suspects { expect picture.count(">S{at + 1}</text>") == group.size }
+}
+
+fn expect_nothing_cut_off(measured: Survey) {
+  picture = svg(measured, findings.examine(measured, 3))
+  (page, extents) = (viewer.page(picture), viewer.extents(picture))
+  for at, extent in extents {
+    expect page.distance_to(extent.low) == 0.0 and page.distance_to(extent.high) == 0.0
+    expect not extents[..at].any(other => other.overlaps(extent))
+  }
+}
+
+test "the heading, the chart and the lists are on the page, and clear of each other" (seed: u64) {
+  expect_nothing_cut_off(model.tangle(seed, 9, 10))
+}
+
+test "the page grows for a wide heading, a tall chart or long lists" {
+  ring = List.filled_by(40, at => "M{at},M{(at + 1) % 40},0").join(" ")
+  pairs = List.filled_by(30, at => "A{at},B{at},0 A{at},B{at},0").join(" ")
+  expect_nothing_cut_off(model.survey_from(each("A,B,0", ring, pairs)))
+}
+
+// Adds up a list such as "+2 −4", as a surveyor would from the file, and follows it from mark to
+// mark. Returns the error and the route.
+fn add_by_hand(measured: Survey, signed_lines: Str) -> (Int, Text) {
+  var total = 0, route = List<Size>()
+  for word in signed_lines.words() {
+    line = word.replace("−", "-").to_int() else panic("{word} isn't a signed line")
+    run = measured.runs.first_where(each => each.line == line.abs()) else panic("no such line")
+    (from, to) = if line > 0 { (run.from, run.to) } else { (run.to, run.from) }
+    if route.is_empty() { route.push(from) }
+    expect route.last() == from
+    route.push(to)
+    total += line.sign() * run.rise
+  }
+
+  expect route.first() == route.last()
+  (total, route.map(mark => measured.marks[mark]).join(" → "))
+}
+
+test "the lists have the suspects, loops that add up by hand, and the dangling runs" (seed: u64) {
+  measured = model.tangle(seed, 8, 10)
+  found = findings.examine(measured, 3)
+  text = viewer.listed(svg(measured, found)).join(" ")
+  (suspects, some(rest)) = text.cut_text("Loops Each error") else panic("no list of loops")
+  (entries, dangling) = rest.cut_text(" Dangling runs ")
+
+  expect entries.count(" lines +") == found.closures.size
+  for index, entry in entries.split_text(" L").list()[1..] {
+    (start, some(signed_lines)) = entry.cut_text(" lines ") else panic("no lines")
+    (total, route) = add_by_hand(measured, signed_lines)
+    verdict = if total.abs() > 3 { ", out of tolerance" } else { "" }
+    expect start == "{index + 1} {wording.signed_millimeters(total)}{verdict} {route}"
+    expect total == found.closures[index].error
+  }
+
+  groups = suspects.split_text(" S").list()[1..]
+  expect groups.size == found.suspects.size
+  for at, run in measured.runs {
+    line = wording.measurement(measured, run)
+    expect (dangling else "").count(line) == Int(found.is_dangling(at))
+    for index, group in groups {
+      expect group.starts_with("{index + 1} ")
+      expect group.count(line) == Int(found.suspects[index].has(at))
+    }
+  }
+}
+
+test "the style sheet dots dangling runs, colors suspects yellow and failing loops red" {
+  measured = model.survey_from("A,B,0")
+  picture = svg(measured, findings.examine(measured, 0))
+  (selector, wanted) = each(
+    (".run.dangling", "stroke-dasharray: "),
+    (".glow", "stroke: #ffc53d"),
+    (".loop.failing", "fill: #f8d3c9"),
+    (".tag.failing rect", "fill: #b3261e"),
+    (".loop", "fill-rule: evenodd"),
+    (".name", "text-anchor: middle"),
+  )
+
+  (_, some(rule)) = picture.cut_text("  {selector} \{") else panic("there's no such rule")
+  expect rule.cut('}').0.contains(wanted)
 }

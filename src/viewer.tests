@@ -60,6 +60,31 @@ pub fn chart(svg: Str) -> Chart {
   seen
 }
 
+// The lines of text in the lists beside the chart, from the top.
+pub fn listed(svg: Str) -> List<Text> {
+  panels(svg)[2].filter(element => element.name == "text").map(element => element.text)
+}
+
+// The part of the plane that the file shows.
+pub fn page(svg: Str) -> Box {
+  root = read_element(svg.split('<').get(1) else panic("the file is empty"), Spot.zero())
+  [x, y, width, height] = numbers(root.attributes["viewBox"]) else panic("a box has four numbers")
+  Box { low: vec2(x, y), high: vec2(x + width, y + height) }
+}
+
+// What the heading, the chart and the lists each cover.
+pub fn extents(svg: Str) -> List<Box> {
+  panels(svg).map(elements => {
+    spots = elements.flat_map(element => element.reach())
+    var box = Box { low: spots[0], high: spots[0] }
+    for spot in spots {
+      box = Box { low: box.low.min(spot), high: box.high.max(spot) }
+    }
+
+    box
+  })
+}
+
 fn read_run(title: Element, rest: [Element]) -> DrawnRun {
   [line, arrow, ..] = rest else panic("a run has a line and an arrowhead")
   expect arrow.class() == line.class().replace("run", "arrow")
@@ -89,15 +114,17 @@ data Element { name: Text, attributes: Map<Text, Text>, text: Text, origin: Spot
 
 // The elements of each group that's moved into place on the page.
 fn panels(svg: Str) -> List<List<Element>> {
-  var found = List<List<Element>>(), origin = Spot.zero()
+  var found = List<List<Element>>(), origin = Spot.zero(), depth = 0
   for piece in svg.split('<') {
+    if piece.starts_with("/g>") { depth -= 1 }
     if piece.is_empty() or piece.starts_with("/") { continue }
     element = read_element(piece, origin)
+    if element.name == "g" { depth += 1 }
     if element.attributes.get("transform") is some(move) {
       [x, y] = numbers(move.trim_prefix("translate(").trim_suffix(")")) else panic("not a shift")
       origin = vec2(x, y)
       found.push([])
-    } else if not found.is_empty() {
+    } else if depth > 0 {
       found[found.size - 1].push(element)
     }
   }
@@ -138,6 +165,19 @@ fn Element.text_box(self) -> Box {
   Box { low: @spot("x", "y") - vec2(half, 9.0), high: @spot("x", "y") + vec2(half, 1.0) }
 }
 
+// Spots that are as far out as the element goes. Text is taken to be narrow.
+fn Element.reach(self) -> List<Spot> {
+  match @name {
+    "path" => @trace()
+    "circle" => [@spot("cx", "cy")]
+    "rect" => [@spot("x", "y"), @spot("x", "y") + vec2(@number("width"), @number("height"))]
+    "text" if @class() == "name" => [@text_box().low, @text_box().high]
+    "text" if @class() is "" | "id" => [@spot("x", "y")]
+    "text" => [@spot("x", "y"), @spot("x", "y") + vec2(5.0 * F64(@text.char_count()), -9.0)]
+    else => []
+  }
+}
+
 fn Element.trace(self) -> Trace {
   var trace = List<Spot>()
   commands = @attributes["d"].trim_prefix("M").trim_suffix("Z").replace("A", "L")
@@ -176,6 +216,11 @@ pub fn distance(a: Spot, b: Spot) -> F64 { (a - b).length() }
 pub fn Box.center(self) -> Spot { @low.mix(@high, 0.5) }
 
 pub fn Box.distance_to(self, spot: Spot) -> F64 { distance(spot, spot.max(@low).min(@high)) }
+
+pub fn Box.overlaps(self, other: Box) -> Bool {
+  shared_size = @high.min(other.high) - @low.max(other.low)
+  shared_size.x > slack and shared_size.y > slack
+}
 
 pub fn end_of(trace: [Spot]) -> Spot { trace[trace.size - 1] }
 
