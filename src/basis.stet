@@ -4,14 +4,29 @@
 // counts as the shorter. With no ties, the choice depends only on which loops exist. So removing
 // either of two runs that lie on the same loops leads to the same choice, and removing any run
 // keeps the chosen loops that avoid it.
+import ./independence { Witness }
 import ./loops { Loop, Step }
 import ./span { Span }
 import ./survey { Run, Survey }
 
 // Returns the loops, largest first. Each begins with its earliest run, walked forward.
 pub fn shortest_loops(survey: Survey) -> List<Loop> {
+  claim independence.are_independent(result)
+
+  choices = search(survey)
+  chosen = choices.map(choice => choice.steps)
+  if not independence.is_shown(chosen, choices.map(choice => choice.witness), survey.runs.size) {
+    panic("the chosen loops are independent")
+  }
+
+  chosen
+}
+
+data Choice { steps: Loop, witness: Witness }
+
+fn search(survey: Survey) -> List<Choice> {
   exits = loops.exits(survey)
-  var chosen = List<Loop>(), span = Span.new(survey), max_size = 2
+  var chosen = List<Choice>(), span = Span.new(survey), max_size = 2
 
   // Most loops are short, and a search that stays near its root finds them cheaply.
   while not span.open_runs.is_empty() {
@@ -19,13 +34,15 @@ pub fn shortest_loops(survey: Survey) -> List<Loop> {
     var found = candidates(survey.runs, exits, span, max_size)
     found.sort_with((a, b) => a.rank < b.rank)
     for candidate in found {
-      if span.add(candidate.steps) { chosen.push(from_earliest_run(candidate.steps)) }
+      runs = span.add(candidate.steps) else continue
+      witness = Witness { turn: chosen.size, runs }
+      chosen.push(Choice { steps: from_earliest_run(candidate.steps), witness })
     }
 
     max_size *= 2
   }
 
-  chosen.sorted_by(steps => (-steps.size, steps.map(step => step.run).sorted()))
+  chosen.sorted_by(choice => (-choice.steps.size, choice.steps.map(step => step.run).sorted()))
 }
 
 data Candidate { steps: Loop, rank: (Size, List<Size>) }

@@ -1,6 +1,7 @@
 // What a survey's loops say about its measurements.
 import graph
 import ./basis
+import ./independence
 import ./loops { Loop, Tolerance }
 import ./survey { Survey }
 import ./suspects
@@ -22,6 +23,7 @@ pub data Findings {
 
 pub fn examine(survey: Survey, tolerance: Tolerance) -> Findings {
   claim every closure in result.closures { is_exact(closure, survey, tolerance) }
+  claim independence.are_independent(result.closures.map(closure => closure.steps))
   claim result.closures.size == survey.runs.size - survey.marks.size + result.network_count
   claim every run in 0..survey.runs.size {
     result.is_dangling(run) == every closure in result.closures { not is_on(run, closure) }
@@ -76,6 +78,7 @@ spec fn are_alike(run: Int, other: Int, closures: [Closure]) -> Bool {
 }
 
 fn close_loops(survey: Survey, tolerance: Tolerance) -> List<Closure> {
+  claim result.map(closure => closure.steps) == basis.shortest_loops(survey)
   claim every closure in result { is_exact(closure, survey, tolerance) }
 
   var closures = List<Closure>()

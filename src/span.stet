@@ -37,14 +37,12 @@ fn Span.residue(self, steps: [Step]) -> BitSet {
 
 pub fn Span.is_independent(self, steps: [Step]) -> Bool { not @residue(steps).is_empty() }
 
-// Chooses the loop if it's independent, and returns whether it was.
-pub fn Span.add(edit self, steps: [Step]) -> Bool {
+// Chooses the loop if it's independent. If so, this returns the runs of its independence.Witness.
+pub fn Span.add(edit self, steps: [Step]) -> List<Size>? {
   residue = @residue(steps)
-  pivot = residue.last() else return false
-  for run in @open_runs {
-    if @residues[run].has(pivot) { @residues[run].toggle_all(residue) }
-  }
-
+  pivot = try residue.last()
+  witness = @open_runs.filter(run => @residues[run].has(pivot))
+  for run in witness { @residues[run].toggle_all(residue) }
   @open_runs.retain(run => not @residues[run].is_empty())
-  true
+  witness
 }
