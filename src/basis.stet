@@ -11,10 +11,12 @@ import ./survey { Run, Survey }
 
 // Returns the loops, largest first. Each begins with its earliest run, walked forward.
 pub fn shortest_loops(survey: Survey) -> List<Loop> {
+  claim every steps in result { loops.forms_loop(steps, survey.runs) }
   claim independence.are_independent(result)
 
   choices = search(survey)
   chosen = choices.map(choice => choice.steps)
+  if not chosen.all(steps => loops.is_loop(steps, survey.runs)) { panic("a chosen loop is closed") }
   if not independence.is_shown(chosen, choices.map(choice => choice.witness), survey.runs.size) {
     panic("the chosen loops are independent")
   }

@@ -1,6 +1,7 @@
 // What a survey's loops say about its measurements.
 import graph
 import ./basis
+import ./dangling
 import ./independence
 import ./loops { Loop, Tolerance }
 import ./survey { Survey }
@@ -23,10 +24,18 @@ pub data Findings {
 
 pub fn examine(survey: Survey, tolerance: Tolerance) -> Findings {
   claim every closure in result.closures { is_exact(closure, survey, tolerance) }
+  claim every closure in result.closures { loops.forms_loop(closure.steps, survey.runs) }
   claim independence.are_independent(result.closures.map(closure => closure.steps))
   claim result.closures.size == survey.runs.size - survey.marks.size + result.network_count
   claim every run in 0..survey.runs.size {
     result.is_dangling(run) == every closure in result.closures { not is_on(run, closure) }
+  }
+
+  // No loop at all could check a dangling run, whether it was chosen or not.
+  claim every steps: Loop {
+    if loops.forms_loop(steps, survey.runs) {
+      every step in steps { not result.is_dangling(step.run) }
+    }
   }
 
   // Two runs are in one group of suspects exactly when no loop tells them apart.
@@ -53,6 +62,10 @@ pub fn examine(survey: Survey, tolerance: Tolerance) -> Findings {
   }
 
   loops_of_run = index_by_run(closures, survey.runs.size)
+  if not dangling.are_on_no_loop(survey, loops_of_run.map(found => found.is_empty())) {
+    panic("a run that's on no chosen loop is on no loop at all")
+  }
+
   groups = suspects.find(survey, tolerance, loops_of_run, failing_loops(closures))
   Findings { tolerance, network_count, closures, loops_of_run, suspects: groups }
 }
@@ -78,12 +91,12 @@ spec fn are_alike(run: Int, other: Int, closures: [Closure]) -> Bool {
 }
 
 fn close_loops(survey: Survey, tolerance: Tolerance) -> List<Closure> {
+  claim every closure in result { loops.forms_loop(closure.steps, survey.runs) }
   claim result.map(closure => closure.steps) == basis.shortest_loops(survey)
   claim every closure in result { is_exact(closure, survey, tolerance) }
 
   var closures = List<Closure>()
   for steps in take basis.shortest_loops(survey) {
-    if not loops.is_closed(steps, survey.runs) { panic("a chosen loop is closed") }
     error = loops.misclosure(steps, survey.runs)
     closures.push(Closure { steps, error, passes: loops.is_within(error, tolerance) })
   }
@@ -113,6 +126,12 @@ fn count_networks(survey: Survey) -> Size {
 fn index_by_run(closures: [Closure], run_count: Size) -> List<Set<Size>> {
   claim result.size == run_count
   claim every run in 0..run_count {
+    every other in 0..run_count {
+      (result[other] == result[run]) == are_alike(run, other, closures)
+    }
+  }
+
+  claim every run in 0..run_count {
     every at: Size {
       result[run].has(at) == (at < closures.size and is_on(run, closures[at]))
     }
@@ -121,7 +140,39 @@ fn index_by_run(closures: [Closure], run_count: Size) -> List<Set<Size>> {
   var by_run = List.filled(run_count, Set<Size>())
   for at, closure in closures { add_loop(edit by_run, closure, at) }
 
+  prove every run in 0..run_count {
+    every other in 0..run_count {
+      (by_run[other] == by_run[run]) == are_alike(run, other, closures)
+    }
+  } by {
+    same_loops_are_alike(run, other, by_run[run], by_run[other], closures)
+  }
+
   by_run
+}
+
+proof fn same_loops_are_alike(
+  run: Int,
+  other: Int,
+  ours: Set<Size>,
+  theirs: Set<Size>,
+  closures: [Closure],
+) {
+  require every at: Size {
+    ours.has(at) == (at < closures.size and is_on(run, closures[at]))
+  }
+
+  require every at: Size {
+    theirs.has(at) == (at < closures.size and is_on(other, closures[at]))
+  }
+
+  require closures.size <= 1 << 48
+  claim (theirs == ours) == are_alike(run, other, closures)
+
+  if theirs == ours {
+    prove every at in 0..closures.size { ours.has(at) == theirs.has(at) }
+    prove every at in 0..closures.size { is_on(run, closures[at]) == is_on(other, closures[at]) }
+  }
 }
 
 fn add_loop(edit by_run: List<Set<Size>>, closure: Closure, position: Size) {

@@ -38,6 +38,33 @@ pub fn is_closed(steps: [Step], runs: [Run]) -> Bool {
   steps[0].start(runs) == steps[steps.size - 1].end(runs)
 }
 
+// A closed walk that goes along no run twice, so that a mistake in any of them would show.
+pub spec fn forms_loop(steps: [Step], runs: [Run]) -> Bool {
+  steps.size > 0
+    and every step in steps { step.run < runs.size }
+    and every at in 1..steps.size { start_of(steps[at], runs) == end_of(steps[at - 1], runs) }
+    and start_of(steps[0], runs) == end_of(steps[steps.size - 1], runs)
+    and every at in 0..steps.size {
+      every earlier in 0..at { steps[earlier].run != steps[at].run }
+    }
+}
+
+pub spec fn start_of(step: Step, runs: [Run]) -> Int {
+  run = runs.get(step.run) else return 0
+  if step.is_forward { run.from } else { run.to }
+}
+
+pub spec fn end_of(step: Step, runs: [Run]) -> Int {
+  run = runs.get(step.run) else return 0
+  if step.is_forward { run.to } else { run.from }
+}
+
+pub fn is_loop(steps: [Step], runs: [Run]) -> Bool {
+  claim result == forms_loop(steps, runs)
+
+  is_closed(steps, runs) and Set.of(steps.map(step => step.run)).size == steps.size
+}
+
 pub spec fn signed_rise(step: Step, runs: [Run]) -> Int {
   run = runs.get(step.run) else return 0
   if step.is_forward { run.rise } else { -run.rise }

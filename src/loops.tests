@@ -30,6 +30,12 @@ test "a walk with a gap or a loose end isn't closed" {
   expect not is_closed([], triangle)
 }
 
+test "going out and back along one run is closed, but isn't a loop" {
+  expect is_loop([forward(0), forward(1), backward(2)], triangle)
+  expect is_closed([forward(0), backward(0)], triangle)
+  expect not is_loop([forward(0), backward(0)], triangle)
+}
+
 test "an error that equals the tolerance is within it" {
   expect is_within(30, 30) and is_within(-30, 30) and is_within(0, 0)
   expect not is_within(31, 30) and not is_within(-31, 30)
