@@ -13,12 +13,17 @@ import ./survey { Run, Survey }
 pub fn shortest_loops(survey: Survey) -> List<Loop> {
   claim every steps in result { loops.forms_loop(steps, survey.runs) }
   claim independence.are_independent(result)
+  claim result.size == survey.runs.size - survey.marks.size + loops.count_networks(survey)
 
   choices = search(survey)
   chosen = choices.map(choice => choice.steps)
   if not chosen.all(steps => loops.is_loop(steps, survey.runs)) { panic("a chosen loop is closed") }
   if not independence.is_shown(chosen, choices.map(choice => choice.witness), survey.runs.size) {
     panic("the chosen loops are independent")
+  }
+
+  if chosen.size != survey.runs.size - survey.marks.size + loops.count_networks(survey) {
+    panic("the loop count is measurements minus marks plus networks")
   }
 
   chosen

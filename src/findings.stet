@@ -1,11 +1,13 @@
 // What a survey's loops say about its measurements.
-import graph
 import ./basis
 import ./dangling
 import ./independence
 import ./loops { Loop, Tolerance }
+import ./remainder
 import ./survey { Survey }
 import ./suspects
+
+part proofs/findings
 
 // A loop with its error, in tenths of a millimeter.
 pub data Closure { steps: Loop, error: i128, passes: Bool }
@@ -55,18 +57,35 @@ pub fn examine(survey: Survey, tolerance: Tolerance) -> Findings {
     }
   }
 
-  closures = close_loops(survey, tolerance)
-  network_count = count_networks(survey)
-  if closures.size != survey.runs.size - survey.marks.size + network_count {
-    panic("the loop count is measurements minus marks plus networks")
+  // Deleting a group's first line leaves loops that are all within tolerance, and that use none of
+  // the group's other runs either.
+  claim every group in result.suspects {
+    group.size > 0
+      and remainder.is_clear(remainder.without(survey, group[0]), tolerance)
+      and remainder.is_free_of(remainder.without(survey, group[0]), group)
   }
 
+  // A run that's on every failing loop, and whose deletion clears the survey, is never passed over.
+  // The first of several that are alike is tried for them all.
+  claim every run in 0..survey.runs.size {
+    if is_worth_trying(run, result.closures)
+        and remainder.is_clear(remainder.without(survey, run), tolerance) {
+      any group in result.suspects { group.has(run) }
+    }
+  }
+
+  claim suspects.are_in_order(result.suspects)
+
+  closures = close_loops(survey, tolerance)
+  network_count = loops.count_networks(survey)
   loops_of_run = index_by_run(closures, survey.runs.size)
   if not dangling.are_on_no_loop(survey, loops_of_run.map(found => found.is_empty())) {
     panic("a run that's on no chosen loop is on no loop at all")
   }
 
-  groups = suspects.find(survey, tolerance, loops_of_run, failing_loops(closures))
+  failing = failing_loops(closures)
+  groups = suspects.find(survey, tolerance, loops_of_run, failing)
+  proof index_agrees(loops_of_run, failing, closures)
   Findings { tolerance, network_count, closures, loops_of_run, suspects: groups }
 }
 
@@ -90,6 +109,12 @@ spec fn are_alike(run: Int, other: Int, closures: [Closure]) -> Bool {
   every closure in closures { is_on(run, closure) == is_on(other, closure) }
 }
 
+spec fn is_worth_trying(run: Int, closures: [Closure]) -> Bool {
+  any closure in closures { not closure.passes }
+    and every closure in closures { closure.passes or is_on(run, closure) }
+    and every earlier in 0..run { not are_alike(run, earlier, closures) }
+}
+
 fn close_loops(survey: Survey, tolerance: Tolerance) -> List<Closure> {
   claim every closure in result { loops.forms_loop(closure.steps, survey.runs) }
   claim result.map(closure => closure.steps) == basis.shortest_loops(survey)
@@ -105,9 +130,8 @@ fn close_loops(survey: Survey, tolerance: Tolerance) -> List<Closure> {
 }
 
 fn failing_loops(closures: [Closure]) -> Set<Size> {
-  claim every at: Size {
-    result.has(at) == (at < closures.size and not closures[at].passes)
-  }
+  claim are_failing(result, closures)
+  claim result.is_empty() == closures.all(closure => closure.passes)
 
   var failing = Set<Size>()
   for at, closure in closures {
@@ -117,62 +141,14 @@ fn failing_loops(closures: [Closure]) -> Set<Size> {
   failing
 }
 
-fn count_networks(survey: Survey) -> Size {
-  exits = loops.exits(survey)
-  neighbors = exits.map(steps => steps.map(step => Int(step.end(survey.runs))))
-  graph.Graph.of_lists(neighbors).connected_components().count
-}
-
 fn index_by_run(closures: [Closure], run_count: Size) -> List<Set<Size>> {
   claim result.size == run_count
-  claim every run in 0..run_count {
-    every other in 0..run_count {
-      (result[other] == result[run]) == are_alike(run, other, closures)
-    }
-  }
-
-  claim every run in 0..run_count {
-    every at: Size {
-      result[run].has(at) == (at < closures.size and is_on(run, closures[at]))
-    }
-  }
+  claim every run in 0..run_count { are_loops_of(run, result[run], closures) }
 
   var by_run = List.filled(run_count, Set<Size>())
   for at, closure in closures { add_loop(edit by_run, closure, at) }
 
-  prove every run in 0..run_count {
-    every other in 0..run_count {
-      (by_run[other] == by_run[run]) == are_alike(run, other, closures)
-    }
-  } by {
-    same_loops_are_alike(run, other, by_run[run], by_run[other], closures)
-  }
-
   by_run
-}
-
-proof fn same_loops_are_alike(
-  run: Int,
-  other: Int,
-  ours: Set<Size>,
-  theirs: Set<Size>,
-  closures: [Closure],
-) {
-  require every at: Size {
-    ours.has(at) == (at < closures.size and is_on(run, closures[at]))
-  }
-
-  require every at: Size {
-    theirs.has(at) == (at < closures.size and is_on(other, closures[at]))
-  }
-
-  require closures.size <= 1 << 48
-  claim (theirs == ours) == are_alike(run, other, closures)
-
-  if theirs == ours {
-    prove every at in 0..closures.size { ours.has(at) == theirs.has(at) }
-    prove every at in 0..closures.size { is_on(run, closures[at]) == is_on(other, closures[at]) }
-  }
 }
 
 fn add_loop(edit by_run: List<Set<Size>>, closure: Closure, position: Size) {

@@ -1,4 +1,5 @@
 // Walks along measured runs, and how far a closed one fails to come back to its starting height.
+import graph
 import ./survey { Run, Survey }
 
 // One run of a walk, by its position in the survey's runs.
@@ -23,6 +24,11 @@ pub fn exits(survey: Survey) -> List<List<Step>> {
   }
 
   by_mark
+}
+
+pub fn count_networks(survey: Survey) -> Size {
+  neighbors = exits(survey).map(steps => steps.map(step => Int(step.end(survey.runs))))
+  graph.Graph.of_lists(neighbors).connected_components().count
 }
 
 // The steps of a closed walk that visits no mark twice.
