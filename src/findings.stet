@@ -25,6 +25,7 @@ pub data Findings {
 }
 
 pub fn examine(survey: Survey, tolerance: Tolerance) -> Findings {
+  claim result.closures.map(closure => closure.steps) == basis.shortest_loops(survey)
   claim every closure in result.closures { is_exact(closure, survey, tolerance) }
   claim every closure in result.closures { loops.forms_loop(closure.steps, survey.runs) }
   claim independence.are_independent(result.closures.map(closure => closure.steps))
@@ -87,6 +88,29 @@ pub fn examine(survey: Survey, tolerance: Tolerance) -> Findings {
   groups = suspects.find(survey, tolerance, loops_of_run, failing)
   proof index_agrees(loops_of_run, failing, closures)
   Findings { tolerance, network_count, closures, loops_of_run, suspects: groups }
+}
+
+// What the claims above call clear is what running the command on the remaining lines would say.
+pub proof fn clear_means_a_rerun_passes(survey: Survey, run: Size, tolerance: Tolerance) {
+  claim if remainder.without(survey, run) returns left
+      and examine(left.rest, tolerance) returns rerun {
+    remainder.is_clear(left, tolerance) == rerun.closures.all(closure => closure.passes)
+  }
+}
+
+// A crew is never sent back over faultless work, however strict the tolerance.
+pub proof fn faultless_survey_passes(survey: Survey, heights: [Int], tolerance: Tolerance) {
+  require every run in survey.runs { loops.is_faultless(run, heights) }
+  claim if examine(survey, tolerance) returns found {
+    found.suspects.is_empty()
+      and every closure in found.closures { closure.error == 0 and closure.passes }
+  }
+
+  if examine(survey, tolerance) returns found {
+    prove every closure in found.closures { closure.error == 0 and closure.passes } by {
+      loops.rises_telescope(closure.steps, survey.runs, heights, closure.steps.size)
+    }
+  }
 }
 
 // Whether nothing checks this run.

@@ -102,7 +102,7 @@ pub proof fn faultless_loop_closes(steps: [Step], runs: [Run], heights: [Int]) {
   rises_telescope(steps, runs, heights, steps.size)
 }
 
-proof fn rises_telescope(steps: [Step], runs: [Run], heights: [Int], count: Int) {
+pub proof fn rises_telescope(steps: [Step], runs: [Run], heights: [Int], count: Int) {
   require 1 <= count <= steps.size
   require every step in steps {
     step.run < runs.size and is_faultless(runs[step.run], heights)
@@ -115,7 +115,7 @@ proof fn rises_telescope(steps: [Step], runs: [Run], heights: [Int], count: Int)
   if count > 1 { rises_telescope(steps, runs, heights, count - 1) }
 }
 
-spec fn is_faultless(run: Run, heights: [Int]) -> Bool {
+pub spec fn is_faultless(run: Run, heights: [Int]) -> Bool {
   run.from < heights.size
     and run.to < heights.size
     and run.rise == heights[run.to] - heights[run.from]
