@@ -18,6 +18,26 @@ test "the loops are those that trying every set of runs would choose" (sample: m
   }
 }
 
+test "the same holds for up to 60 runs, with long loops and many ties" (seed: u64) {
+  for (junction_count, link_count) in [(5, 11), (10, 18), (16, 20)] {
+    survey = model.survey_from(model.traverse_rows(seed, junction_count, link_count).join(" "))
+    chosen = shortest_loops(survey)
+    expect chosen.map(steps => run_set(steps)).sorted()
+      == model.short_loops_by_walking(survey.runs).sorted()
+    expect loops.count_networks(survey) == model.network_count(survey)
+    for steps in chosen {
+      expect model.error_around(survey.runs, run_set(steps))
+        == Int(loops.misclosure(steps, survey.runs))
+    }
+  }
+}
+
+test "the same holds where every mark is a junction" (seed: u64) {
+  survey = model.tangle(seed, 14, 24)
+  expect shortest_loops(survey).map(steps => run_set(steps)).sorted()
+    == model.short_loops_by_walking(survey.runs).sorted()
+}
+
 test "a tie across a ring makes two short loops, and not the ring" {
   expect runs_of_loops("A,B,0 B,C,0 C,D,0 D,E,0 E,A,0 A,C,0") == [[2, 3, 4, 5], [0, 1, 5]]
 }

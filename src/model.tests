@@ -35,6 +35,31 @@ pub fn tangle(seed: u64, mark_count: Size, run_count: Size) -> Survey {
   survey.parse("from,to,rise_m\n{rows.join("\n")}")
 }
 
+// The rows of a larger survey, in no order: junctions joined by leveling lines of one to three
+// runs. It has long loops, paths that tie and runs that are alike. As in `tangle`, one run may be
+// a blunder.
+pub fn traverse_rows(seed: u64, junction_count: Size, link_count: Size) -> List<Text> {
+  var rng = random.new(seed), pairs = List<(Int, Int)>(), next_mark = junction_count
+  for _ in 0..link_count {
+    var from = rng.below(junction_count)
+    end = (from + 1 + rng.below(junction_count - 1)) % junction_count
+    for _ in 0..rng.below(3) {
+      pairs.push((from, next_mark))
+      (from, next_mark) = (next_mark, next_mark + 1)
+    }
+
+    pairs.push(if rng.below(2) == 0 { (from, end) } else { (end, from) })
+  }
+
+  rng.shuffle(edit pairs)
+  blunder = rng.below(pairs.size)
+  List.filled_by(pairs.size, at => {
+    (from, to) = pairs[at]
+    error = rng.below(3) - 1 + if at == blunder { rng.below(20) } else { 0 }
+    "M{from},M{to},{survey.Meters.units(1000 * (to - from) + error)}"
+  })
+}
+
 // A long name reaches toward other marks in the picture.
 fn mark_name(mark: Int) -> Text {
   if mark % 3 == 0 { "M{mark}" } else { "Old Harbor Wall {mark}" }
@@ -81,6 +106,40 @@ pub fn short_loops(runs: [Run]) -> List<Int> {
   }
 
   chosen
+}
+
+// The same as `short_loops`, for up to 62 runs, by walking every path and not trying every set.
+pub fn short_loops_by_walking(runs: [Run]) -> List<Int> {
+  var found = List<Int>()
+  for at, run in runs { walk_on(runs[..at], [run.from, run.to], 1 << at, edit found) }
+
+  // Each of `reduced` has a latest run that none of those after it has.
+  var chosen = List<Int>(), reduced = List<Int>()
+  for set in found.sorted_by(set => (u64(set).count_ones(), set)) {
+    var left = set
+    for other in reduced { left = min(left, left ^ other) }
+    if left == 0 { continue }
+    chosen.push(set)
+    reduced.push(left)
+  }
+
+  chosen
+}
+
+// Finds every way back from the end of a path to its start.
+fn walk_on(runs: [Run], path: [Size], set: Int, edit found: List<Int>) {
+  mark = path[path.size - 1]
+  for at, run in runs {
+    if run.from != mark and run.to != mark { continue }
+    next = if run.from == mark { run.to } else { run.from }
+    if next == path[0] { found.push(set | (1 << at)) }
+    if not path.has(next) { walk_on(runs, path + [next], set | (1 << at), edit found) }
+  }
+}
+
+test "the two models of the short loops agree" (sample: Sample) {
+  runs = survey_of(sample).runs
+  expect short_loops_by_walking(runs) == short_loops(runs)
 }
 
 pub fn network_count(survey: Survey) -> Int {

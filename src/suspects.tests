@@ -66,3 +66,56 @@ test "the same holds for crowded surveys with a planted blunder" {
     expect_model_suspects(survey, 3)
   }
 }
+
+fn findings_of(rows: [Text], tolerance: Tolerance) -> findings.Findings {
+  findings.examine(model.survey_from(rows.join(" ")), tolerance)
+}
+
+fn worst_error(rows: [Text]) -> Int {
+  findings_of(rows, 0).closures.map(closure => Int(closure.error).abs()).max() else 0
+}
+
+// Deletes each line in turn, and reads the file again, as a crew would. That takes none of the
+// shortcuts that `find` does. Every tolerance that could change the answer is tried.
+fn expect_suspects_as_by_rerun(rows: [Text]) -> List<List<Group>> {
+  worst_without = List.filled_by(rows.size, at => worst_error(rows[..at] + rows[at + 1..]))
+  List.filled_by(worst_error(rows), tolerance => {
+    groups = findings_of(rows, tolerance).suspects
+    named = groups.flat_map(group => group)
+    for at in 0..rows.size {
+      expect named.count(run => run == at) == Int(worst_without[at] <= tolerance)
+    }
+
+    groups
+  })
+}
+
+test "in a larger survey, the suspects are the lines whose deletion passes a rerun" (seed: u64) {
+  _ = expect_suspects_as_by_rerun(model.traverse_rows(seed, 12, 22))
+}
+
+test "the same holds for surveys of about 200 lines" {
+  answers = List
+    .filled_by(4, seed => model.traverse_rows(u64(seed), 60, 100))
+    .flat_map(rows => expect_suspects_as_by_rerun(rows))
+
+  // These have to be hard cases, or the test would show little.
+  expect answers.any(groups => groups.is_empty())
+  expect answers.any(groups => groups.size > 1)
+  expect answers.any(groups => groups.any(group => group.size > 2))
+}
+
+test "the same holds for a mesh in no order, where many loops are equally short" (seed: u64) {
+  var rng = random.new(seed), rows = List<Text>()
+  for x in 0..5 {
+    for y in 0..4 {
+      for (from, to) in [("{x}-{y}", "{x}-{y + 1}"), ("{y}-{x}", "{y + 1}-{x}")] {
+        if rng.below(8) > 0 { rows.push("{from},{to},0.000{rng.below(3)}") }
+      }
+    }
+  }
+
+  rows.push("0-0,4-4,0.0015")
+  rng.shuffle(edit rows)
+  _ = expect_suspects_as_by_rerun(rows)
+}
