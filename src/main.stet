@@ -39,8 +39,7 @@ fn read_survey(file: cli.File?) -> Survey {
     fail Failure { trouble: :unreadable, message: "{e}" }
   }
 
-  text = bytes.utf8() else fail Failure { trouble: :bad_input, message: "the input isn't UTF-8" }
-  survey.parse(text) catch e {
+  survey.parse(survey.decode(bytes)) catch e {
     message = match e {
       survey.BadLine(bad) => "line {bad.line}: {bad.mistake.message}"
       csv.ParseError(bad) => "{bad}"

@@ -40,6 +40,13 @@ test "input that can't be used is refused with the reason" with scenarios {
   })
 }
 
+test "a name in another encoding is refused by its line" with scenarios {
+  with_tool(() => {
+    scenarios.write_file("latin1.csv", concat([triangle, "\nC,M", [0xf4], "le,1\nC,D,1\n"]))
+    expect run_command("latin1.csv") == refusal(1, "line 6: the text isn't UTF-8")
+  })
+}
+
 test "the tolerance is in millimeters, to a tenth" with scenarios {
   with_tool(() => {
     expect run_command("in.csv -t 4").stderr == "Every loop closes within ±4.0 mm.\n"
@@ -71,5 +78,6 @@ test "a damaged file is drawn or refused, and never crashes" (position: u8, byte
     scenarios.write_file("damaged.csv", input)
     result = run_command("damaged.csv")
     expect result.exit_code == if result.stdout.is_empty() { 1 } else { 0 }
+    expect result.exit_code == 0 or result.stderr.contains("line ")
   })
 }

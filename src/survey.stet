@@ -13,6 +13,7 @@ pub data Run { from: Size, to: Size, rise: Int, line: Size }
 pub data Survey { marks: List<Text>, runs: List<Run> }
 
 pub table Mistake | message: Str {
+  not_utf8        | "the text isn't UTF-8"
   missing_column  | "the header must name the columns from, to and rise_m"
   no_runs         | "there are no measurements below the header"
   blank_name      | "a mark has no name"
@@ -22,6 +23,13 @@ pub table Mistake | message: Str {
 }
 
 pub data BadLine { line: Size, mistake: Mistake }
+
+pub fn decode(bytes: [u8]) -> Str {
+  if bytes.utf8() is some(text) { return text }
+  bad = bytes.split('\n').list().find_where(line => line.utf8() is none)
+    else panic("lines that are UTF-8 would join up as UTF-8")
+  fail BadLine { line: bad + 1, mistake: :not_utf8 }
+}
 
 // Reads CSV that has the columns from, to and rise_m, in any order and among any others.
 pub fn parse(text: Str) -> Survey {

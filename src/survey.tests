@@ -39,3 +39,50 @@ test "other mistakes are refused by their line" {
 test "a decimal comma isn't taken for the end of the rise" {
   expect parse_rows("A,B,1,2045") fails csv.ParseError { line: 2, kind: :wrong_cell_count }
 }
+
+type Mark = Int where 0 <= it <= 3
+data Row { from: Mark, offset: Mark, rise: Int, follows_empty_line: Bool, has_long_note: Bool }
+
+// Writes the rows, with a note that may take two lines, and returns the line that each starts on.
+fn write_rows(edit text: Text, rows: [Row]) -> List<Size> {
+  var lines = List<Size>()
+  for row in rows {
+    if row.follows_empty_line { text.add("\r\n") }
+    lines.push(text.count("\n") + 1)
+    note = if row.has_long_note { "\"windy,\nsecond try\"" } else { "" }
+    text.add("{Meters.units(row.rise)},{note},B{row.from},B{row.from + 1 + row.offset}\n")
+  }
+
+  lines
+}
+
+test "every row becomes one run, with its own marks, rise and line" (
+  first: Row,
+  others: List<Row>,
+) {
+  rows = [first] + others
+  var text = "rise_m,note,from,to\n"
+  lines = write_rows(edit text, rows)
+  measured = parse(text)
+  expect measured.runs.size == rows.size and Set.of(measured.marks).size == measured.marks.size
+  for at, run in measured.runs {
+    expect (run.rise, run.line) == (rows[at].rise, lines[at])
+    expect measured.marks[run.from] == "B{rows[at].from}"
+    expect measured.marks[run.to] == "B{rows[at].from + 1 + rows[at].offset}"
+  }
+}
+
+test "a bad row is refused by its number wherever it is" (before: List<Row>, after: List<Row>) {
+  for (row, mistake) in [
+    ("0.00001,,A,B", Mistake.bad_rise),
+    ("1,,A,", :blank_name),
+    ("1,,A,A", :same_mark),
+  ] {
+    var text = "rise_m,note,from,to\n"
+    _ = write_rows(edit text, before)
+    line = text.count("\n") + 1
+    text.add("{row}\n")
+    _ = write_rows(edit text, after)
+    expect parse(text) fails BadLine(bad) and bad == BadLine { line, mistake }
+  }
+}
