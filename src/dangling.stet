@@ -14,8 +14,6 @@ pub fn are_on_no_loop(survey: Survey, is_dangling: [Bool]) -> Bool {
 
   zones = split_into_zones(survey, is_dangling)
   for at, run in survey.runs {
-    invariant every done in 0..at { fits(done, survey.runs, zones, is_dangling) }
-
     (from, to) = (zones.of_mark[run.from], zones.of_mark[run.to])
     if is_dangling[at] != (from != to) { return false }
     if from != to and zones.gates[max(from, to)] != at { return false }

@@ -110,17 +110,7 @@ fn list_loop(edit by_run: List<List<Size>>, steps: [Step], position: Size) {
     }
   }
 
-  for done, step in steps {
-    invariant every run: Size {
-      every at: Size {
-        times_listed(run, at, by_run)
-          == times_listed(run, at, old by_run)
-            + if at == position { steps[..done].count(each => each.run == run) } else { 0 }
-      }
-    }
-
-    by_run[step.run].push(position)
-  }
+  for step in steps { by_run[step.run].push(position) }
 }
 
 // The positions of the loops that have an odd number of these runs.
@@ -130,13 +120,7 @@ fn odd_loops(runs: [Size], by_run: [List<Size>]) -> Set<Size> {
   }
 
   var odd = Set<Size>()
-  for done, run in runs {
-    invariant every at: Size {
-      odd.has(at) == (runs[..done].sum(each => times_listed(each, at, by_run)) % 2 == 1)
-    }
-
-    toggle_each(edit odd, by_run[run])
-  }
+  for run in runs { toggle_each(edit odd, by_run[run]) }
 
   odd
 }

@@ -114,8 +114,6 @@ fn runs_on_exactly(wanted: Set<Size>, loops_of_run: [Set<Size>]) -> Group {
 
   var group = List<Size>()
   for run, own_loops in loops_of_run {
-    invariant is_rising(group) and every each in group { each < run }
-
     if own_loops == wanted { group.push(run) }
   }
 

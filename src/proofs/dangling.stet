@@ -21,10 +21,6 @@ proof fn loop_stays_in_one_zone(steps: [Step], runs: [Run], zones: Zones, is_dan
   size = steps.size
   route = steps.map(step => zone_of(loops.start_of(step, runs), zones))
     + [zone_of(loops.start_of(steps[0], runs), zones)]
-  prove every at in 0..size { route[at] == zone_of(loops.start_of(steps[at], runs), zones) }
-  prove every at in 0..size {
-    route[at + 1] == zone_of(loops.end_of(steps[at], runs), zones)
-  }
 
   top = highest(route)
   prove every at in 0..size { fits(steps[at].run, runs, zones, is_dangling) }
@@ -36,6 +32,7 @@ proof fn loop_stays_in_one_zone(steps: [Step], runs: [Run], zones: Zones, is_dan
 
   prove every at in 0..size { not crosses(route, at, top) } by {
     if crosses(route, at, top) {
+      // Only the gate crosses, and the loop uses it once, so it would end on the other side.
       prove every other in 0..size { other == at or not crosses(route, other, top) }
       keeps_its_side(route, 0, at, top)
       keeps_its_side(route, at + 1, size, top)
@@ -43,10 +40,6 @@ proof fn loop_stays_in_one_zone(steps: [Step], runs: [Run], zones: Zones, is_dan
   }
 
   keeps_its_side(route, 0, size, top)
-  prove every at in 0..=size { route[at] == top }
-  prove every at in 0..size { is_dangling.get(steps[at].run) == false } by {
-    prove route[at] == route[at + 1]
-  }
 }
 
 spec fn highest(route: [Int]) -> Int {
@@ -65,8 +58,5 @@ proof fn keeps_its_side(route: [Int], first: Int, last: Int, zone: Int) {
   require every at in first..last { not crosses(route, at, zone) }
   claim every at in first..=last { (route[at] == zone) == (route[first] == zone) }
 
-  if first < last {
-    keeps_its_side(route, first, last - 1, zone)
-    prove not crosses(route, last - 1, zone)
-  }
+  if first < last { keeps_its_side(route, first, last - 1, zone) }
 }

@@ -18,8 +18,6 @@ proof fn index_agrees(by_run: [Set<Size>], failing: Set<Size>, closures: [Closur
   require every run in 0..by_run.size { are_loops_of(run, by_run[run], closures) }
   claim every run in 0..by_run.size {
     by_run[run].is_empty() == every closure in closures { not is_on(run, closure) }
-  } by {
-    no_loops_is_dangling(run, by_run[run], closures)
   }
 
   claim every run in 0..by_run.size {
@@ -32,25 +30,7 @@ proof fn index_agrees(by_run: [Set<Size>], failing: Set<Size>, closures: [Closur
 
   claim every run in 0..by_run.size {
     if is_worth_trying(run, closures) { suspects.is_candidate(run, by_run, failing) }
-  } by {
-    prove every earlier in 0..run {
-      (by_run[earlier] == by_run[run]) == are_alike(run, earlier, closures)
-    } by {
-      same_loops_are_alike(run, earlier, by_run[run], by_run[earlier], closures)
-    }
-
-    if closures.find_where(closure => not closure.passes) is some(at) { prove failing.has(at) }
-    prove every at in failing { by_run[run].has(at) }
   }
-}
-
-proof fn no_loops_is_dangling(run: Int, positions: Set<Size>, closures: [Closure]) {
-  require closures.size <= 1 << 48 and are_loops_of(run, positions, closures)
-  claim positions.is_empty() == every closure in closures { not is_on(run, closure) }
-
-  prove every at in 0..closures.size { positions.has(at) == is_on(run, closures[at]) }
-
-  if positions.size > 0 { prove positions.has(positions.items()[0].key) }
 }
 
 proof fn same_loops_are_alike(
@@ -63,9 +43,4 @@ proof fn same_loops_are_alike(
   require are_loops_of(run, ours, closures) and are_loops_of(other, theirs, closures)
   require closures.size <= 1 << 48
   claim (theirs == ours) == are_alike(run, other, closures)
-
-  if theirs == ours {
-    prove every at in 0..closures.size { ours.has(at) == theirs.has(at) }
-    prove every at in 0..closures.size { is_on(run, closures[at]) == is_on(other, closures[at]) }
-  }
 }

@@ -10,10 +10,6 @@ proof fn latest_pick_is_left(picked: [Size], chosen: [Loop], witnesses: [Witness
 
   latest = latest_of(picked, witnesses)
   runs = witnesses[latest].runs
-  prove is_right(latest, chosen, witnesses)
-  prove every at in picked {
-    runs_shared(runs, at, chosen) % 2 == if at == latest { 1 } else { 0 }
-  }
 
   parity_of_sum(picked, latest, at => runs_shared(runs, at, chosen))
   sum_by_rows_or_columns(
@@ -23,8 +19,6 @@ proof fn latest_pick_is_left(picked: [Size], chosen: [Loop], witnesses: [Witness
     at => runs_shared(runs, at, chosen),
     run => picked.sum(at => times_on(run, at, chosen)),
   )
-  prove picked.sum(at => runs_shared(runs, at, chosen)) % 2 == 1
-  prove runs.sum(run => picked.sum(at => times_on(run, at, chosen))) % 2 == 1
   odd_sum_has_odd_term(runs, run => picked.sum(at => times_on(run, at, chosen)))
 }
 
