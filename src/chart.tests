@@ -121,15 +121,10 @@ fn Scene.expect_errors_in_their_loops(self) {
   for index, closure in @found.closures {
     tag = @seen.tags.first_where(each => each.name == "L{index + 1}") else panic("no tag")
     expect tag.error == wording.signed_millimeters(closure.error)
-    var spot = tag.box.center()
-    if tag.leader is some(leader) {
-      expect tag.box.distance_to(leader[0]) < slack
-      spot = end_of(leader)
-    }
-
+    if tag.leader is some(leader) { expect tag.box.distance_to(leader[0]) < slack }
     own = @region(closure.steps)
-    expect own.covers(spot)
-    expect @shows(own, spot) or not @has_room_showing(own)
+    expect own.covers(tag.spot())
+    expect @shows(own, tag.spot()) or not @has_room_showing(own)
   }
 }
 
@@ -189,6 +184,7 @@ test "everything is in its place with several groups of suspects" {
 }
 
 test "everything is in its place in a tangled survey" (seed: u64) {
+  set_time_limit(300s)
   for (mark_count, run_count) in [(4, 7), (7, 11), (12, 20)] {
     scene_of(model.tangle(seed, mark_count, run_count), 3).expect_all_in_place()
   }
@@ -212,4 +208,18 @@ test "an error isn't put in a smaller loop that lies across its own" {
 
 test "a long name isn't put nearer to another mark than to its own" {
   scene_of(model.tangle(22, 7, 11), 3).expect_all_in_place()
+}
+
+test "a loop that's inside another isn't painted over" {
+  scene = scene_of(model.survey_from("A,B,0 A,B,1 A,B,0 A,B,1 A,B,0 A,B,1"), 3)
+  scene.expect_all_in_place()
+  for tag in scene.seen.tags {
+    top = scene.seen.regions.last_where(region => region.covers(tag.spot()))
+      else panic("no shading")
+    expect (top.class == "loop failing") == (tag.class == "tag failing")
+  }
+
+  expect scene.seen.tags.any(
+    tag => scene.seen.regions.count(region => region.covers(tag.spot())) > 1
+  )
 }

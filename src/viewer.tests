@@ -222,6 +222,11 @@ pub fn Box.overlaps(self, other: Box) -> Bool {
   shared_size.x > slack and shared_size.y > slack
 }
 
+// Where a tag says that its loop is.
+pub fn Tag.spot(self) -> Spot {
+  if @leader is some(line) { end_of(line) } else { @box.center() }
+}
+
 pub fn end_of(trace: [Spot]) -> Spot { trace[trace.size - 1] }
 
 // How far a spot is from a line, and the way that the line is heading where it's nearest.
