@@ -22,3 +22,8 @@ awk 'BEGIN {
 }' > ring.csv
 "$PROGRAM" ring.csv --tolerance 0 -o ring.svg 2> err
 grep -qx 'Every loop closes within ±0.0 mm.' err
+
+# The same loop a tenth of a millimeter out, so that all of its runs are one group of suspects.
+sed 's/2001\.8999/2001.9000/' ring.csv | "$PROGRAM" --tolerance 0 -o ring.svg 2> err
+grep -qx '1 of 1 loop is outside ±0.0 mm. 20,000 measurements are suspect.' err
+[ "$(grep -c '>S1</text>' ring.svg)" -eq 20001 ]
