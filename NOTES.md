@@ -19,7 +19,9 @@
 4. When a loop is out of tolerance, a measurement is a suspect exactly when deleting its line and
    running the command again would leave every loop within tolerance.
 5. Suspects that the loops can't tell apart are always shown together.
-6. The picture leaves nothing out: it has every mark, every run and every loop's error.
+6. The picture leaves nothing out: it has every mark, every run and every loop's error. Each
+   arrowhead points the way its run was measured, and each highlight, badge, name and error is at
+   the run, mark or loop that it's about.
 7. A line that can't be read exactly is refused by its number. It's never rounded or skipped.
 
 ## Other rules
@@ -32,6 +34,10 @@
 - The only link between two groups of loops is dangling too, since nothing checks it.
 - Names are trimmed, and an accent matches however it's encoded. Case matters: BM1 isn't bm1.
 - A measurement from a mark to itself, a name that's blank or has a control character, and a file
-  with no measurements are refused. Blank lines are passed over, but count in line numbers.
+  with no measurements are refused. Empty lines are passed over, but count in line numbers. A line
+  of only spaces or commas is refused.
+- A name is nearer to its own mark than to any other, or else has a line to it.
+- Where loops overlap, the smaller is shaded on top. An error is written in, or points to, a part of
+  its loop that's left showing. If there's no such part with room, it's on the other loop's shading.
 - `--out` may not name the same file as FILE.
 - The same input always gives the same picture.

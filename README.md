@@ -32,22 +32,40 @@ Those that the loops can't tell apart share a badge, such as S1, and are listed 
 a run to see its measurement. The chart shows connections, and isn't a map.
 
 ## What's proved, and what isn't
-Proved, for the findings that the picture is drawn from:
-- Each loop's error is the exact sum of its measurements, with backward runs reversed, and it passes
-  exactly when that's within the tolerance. A loop of faultless measurements has no error.
-- A run is dangling exactly when it's on none of the chosen loops.
-- A suspect's group is exactly the runs that are on the same loops as it is.
-- There's no suspect when every loop passes, and each suspect is on every loop that fails.
+The proofs start from the measurements once they're read, and stop at the findings that the picture
+is drawn from. They cover the runs of the command that finish.
 
-Checked on every run: each loop is closed, and the loop count is measurements minus marks plus
-separate networks.
+Proved:
+- Each loop's error is the exact sum of its measurements, with backward runs reversed, and it passes
+  exactly when that's within the tolerance. A faultless survey has no errors and no suspects.
+- A run is dangling exactly when it's on none of the chosen loops.
+- A suspect's group is exactly the runs that are on the same chosen loops as it is, and no suspect
+  is named twice.
+- There's no suspect when every loop passes, and each suspect is on every loop that fails.
+- When a loop fails, a run that's on every failing loop, and is the first line of those like it, is
+  a suspect exactly when deleting it and choosing the loops again leaves them all within tolerance.
+
+Checked on every run, which stops with a panic and no picture if a check fails. It's proved that
+nothing gets past these checks, but only tested that the search always satisfies them:
+- Each loop is closed and uses no run twice, and the loops are independent.
+- The loop count is measurements minus marks plus separate networks. Counting the networks is only
+  tested.
+- No loop at all, chosen or not, goes through a dangling run.
+- The loops that remain without a group's first line use none of the group's other lines.
 
 Only tested:
-- Against a model that tries every set of runs in small surveys: that the loops are independent and
-  the shortest, the count of networks, that no other loop could check a dangling run, and that the
-  suspects are exactly the lines whose deletion clears the survey.
-- Reading the CSV, the layout, and that the SVG shows the findings.
+- That the loops are the shortest, against models that try every loop in surveys of up to 60 lines.
+- Two shortcuts in finding suspects: that deleting any other line of a group gives the same verdict
+  as deleting its first, and that a failing loop is still chosen when a line that isn't on it is
+  deleted. The tests delete each line in turn and start again, in surveys of up to about 200 lines.
+- Reading the CSV and the options, and saving the picture.
+- The layout and the picture. The tests read the SVG back, for the example and for generated surveys
+  of up to 20 lines. They check where each run, arrowhead, highlight, badge, name and error is, that
+  nothing is off the page, and that the listed loops add up by hand.
 
-The layout is a search, so runs can cross even where they needn't. A harbor's survey takes under a
-second, and a mesh of 10,000 measurements about 3 seconds. Tangled or larger ones are much slower:
-3,000 measurements between random marks take 50 seconds and 700 MB, and a mesh of 39,000 takes 90.
+The layout is a search, so runs can cross even where they needn't, and in a dense survey lines and
+labels can hide each other. The lists then still have every loop, suspect and dangling run.
+
+A harbor's survey takes under a second, and a mesh of 10,000 measurements about 3 seconds. Tangled
+or larger ones are much slower: 3,000 measurements between random marks take 50 seconds and 700 MB,
+and a mesh of 39,000 takes 90.
