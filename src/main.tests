@@ -30,6 +30,14 @@ test "the picture never replaces the measurements, and a failed save is reported
   })
 }
 
+test "measurements that came by standard input aren't replaced either" with scenarios {
+  with_tool(() => {
+    expect run_command("-o in.csv", input: triangle)
+      == refusal(2, "--out would overwrite the measurements")
+    expect read_file("in.csv") == triangle
+  })
+}
+
 test "input that can't be used is refused with the reason" with scenarios {
   with_tool(() => {
     expect run_command("x") == refusal(2, "\"x\": no such file or folder")
