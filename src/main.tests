@@ -38,6 +38,19 @@ test "measurements that came by standard input aren't replaced either" with scen
   })
 }
 
+test "however the measurements arrive, --out replaces a file unless it holds them" with scenarios {
+  (file, input) = each(("in.csv", ""), ("./in.csv", ""), ("", triangle))
+  same_size = triangle.replace("1", "2")
+  with_tool(() => {
+    expect run_command("{file} -o {each("in.csv", "./in.csv")}", input: input).exit_code == 2
+    expect read_file("in.csv") == triangle
+
+    scenarios.write_file("out.svg", each("", "<svg/>", same_size))
+    expect run_command("{file} -o out.svg", input: input).exit_code == 0
+    expect read_file("out.svg") == run_command("in.csv").stdout
+  })
+}
+
 test "input that can't be used is refused with the reason" with scenarios {
   with_tool(() => {
     expect run_command("x") == refusal(2, "\"x\": no such file or folder")

@@ -9,5 +9,21 @@ grep -q '</svg>' printed.svg
 "$PROGRAM" --out saved.svg < in.csv 2> err
 cmp printed.svg saved.svg
 
+# The measurements survive, by whichever route they're read and whichever name --out gives them.
+cp in.csv kept.csv
+ln in.csv hard.csv
+ln -s in.csv soft.csv
+for out in in.csv hard.csv soft.csv; do
+  for route in '"$PROGRAM" in.csv' '"$PROGRAM" < in.csv' 'cat in.csv | "$PROGRAM"'; do
+    code=0
+    eval "$route -o $out" 2> err || code=$?
+    [ "$code" -eq 2 ]
+    cmp "$out" kept.csv
+  done
+done
+
+# An output that isn't a file is only written to.
+"$PROGRAM" -o /dev/stdout < in.csv 2> err | cmp - printed.svg
+
 "$PROGRAM" --help > out
 grep -q usage out
