@@ -39,5 +39,5 @@
 - A name is nearer to its own mark than to any other, or else has a line to it.
 - Where loops overlap, the smaller is shaded on top. An error is written in, or points to, a part of
   its loop that's left showing. If there's no such part with room, it's on the other loop's shading.
-- `--out` may not name the same file as FILE.
+- `--out` may not name the measurements' own file, or an exact copy, however they were read.
 - The same input always gives the same picture.

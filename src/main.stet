@@ -34,12 +34,14 @@ table Trouble  | exit_code: u8 {
 
 data Failure { trouble: Trouble, message: Text }
 
-fn read_survey(file: cli.File?) -> Survey {
-  bytes = io.reader_or_stdin(file?.path()).read_all() catch e {
+fn read_input(file: cli.File?) -> List<u8> {
+  io.reader_or_stdin(file?.path()).read_all() catch e {
     fail Failure { trouble: :unreadable, message: "{e}" }
   }
+}
 
-  survey.parse(survey.decode(bytes)) catch e {
+fn parse_survey(input: [u8]) -> Survey {
+  survey.parse(survey.decode(input)) catch e {
     message = match e {
       survey.BadLine(bad) => "line {bad.line}: {bad.mistake.message}"
       csv.ParseError(bad) => "{bad}"
@@ -49,13 +51,16 @@ fn read_survey(file: cli.File?) -> Survey {
   }
 }
 
-fn would_overwrite_input(options: Options) -> Bool {
-  (some(file), some(out)) = (options.file, options.out) else return false
-  io.is_same_file(file.path(), out.path())
+// Standard input has no name to compare, so a file is also known by what it holds.
+fn would_overwrite_input(options: Options, input: [u8]) -> Bool {
+  out = options.out?.path() else return false
+  if options.file is some(file) and io.is_same_file(file.path(), out) { return true }
+  existing = io.stat(out) else return false
+  existing.kind is :file and existing.size == input.size and io.read(out) == input
 }
 
-fn save(options: Options, svg: Str) {
-  if would_overwrite_input(options) {
+fn save(options: Options, input: [u8], svg: Str) {
+  if would_overwrite_input(options, input) {
     fail Failure { trouble: :out_is_input, message: "--out would overwrite the measurements" }
   }
 
@@ -63,9 +68,10 @@ fn save(options: Options, svg: Str) {
 }
 
 fn run(options: Options) {
-  measured = read_survey(options.file)
+  input = read_input(options.file)
+  measured = parse_survey(input)
   found = findings.examine(measured, options.tolerance.units)
-  save(options, picture.svg(measured, found)) catch io.Error(e) {
+  save(options, input, picture.svg(measured, found)) catch io.Error(e) {
     fail Failure { trouble: :output_lost, message: "{e}" }
   }
 
