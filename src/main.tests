@@ -68,6 +68,14 @@ test "a name in another encoding is refused by its line" with scenarios {
   })
 }
 
+test "ditto marks in a column of notes don't hide a bad measurement" with scenarios {
+  input = "from,to,rise_m,crew\nA,B,1,Ann\nB,A,-1,\"\nB,A,-2,\"\n"
+  with_tool(() => {
+    result = run_command("", input: input)
+    expect result.exit_code == 1 and result.stderr.starts_with("harbor-loops: line 3: ")
+  })
+}
+
 test "the tolerance is in millimeters, to a tenth" with scenarios {
   with_tool(() => {
     expect run_command("in.csv -t 4").stderr == "Every loop closes within ±4.0 mm.\n"
