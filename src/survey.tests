@@ -86,3 +86,57 @@ test "a bad row is refused by its number wherever it is" (before: List<Row>, aft
     expect parse(text) fails BadLine(bad) and bad == BadLine { line, mistake }
   }
 }
+
+type Place = Int where 0 <= it <= 3
+type Note = empty | plain | ditto | opens_a_quote | ends_in_inches
+
+table Note.text(self) -> Str {
+  :empty          => ""
+  :plain          => "calm"
+  :ditto          => "\""
+  :opens_a_quote  => "\"windy"
+  :ends_in_inches => "pipe 6\""
+}
+
+fn line_with_note(take cells: List<Text>, note: Str, place: Place) -> Text {
+  cells.insert(place, note)
+  cells.join(",")
+}
+
+// The line that `parse` refuses, if any.
+fn refused_line(text: Str) -> Size? {
+  _ = parse(text) catch e {
+    return match e {
+      BadLine(bad) => bad.line
+      csv.ParseError(bad) => bad.line
+    }
+  }
+
+  none
+}
+
+test "whatever stray quotes the notes have, no measurement is lost" (
+  first: (Row, Note),
+  others: List<(Row, Note)>,
+  place: Place,
+) {
+  rows = [first] + others
+  var lines: List<Text> = [line_with_note(["from", "to", "rise_m"], "note", place)]
+  for (row, note) in rows {
+    if row.follows_empty_line { lines.push("") }
+    cells: List<Text> = ["A{row.from}", "B{row.offset}", "{Meters.units(row.rise)}"]
+    lines.push(line_with_note(cells, note.text(), place))
+  }
+
+  text = lines.join("\n")
+  if lines.find_where(line => line.contains("\"")) is some(at) {
+    expect refused_line(text) is some(line) and line > at
+  } else {
+    expect parse(text).runs.map(run => run.rise) == rows.map(((row, _)) => row.rise)
+  }
+}
+
+test "a real note may have line breaks, commas and figures" {
+  note = each("windy,\nsecond try", "cold, wet, windy,\nand dark, too", "setups:\n12", "1, 2, 3, 4")
+  expect parse("from,to,rise_m,note\nA,B,1,\"{note}\"\nB,A,-1,\n").runs.size == 2
+}
