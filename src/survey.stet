@@ -16,6 +16,7 @@ pub table Mistake | message: Str {
   not_utf8        | "the text isn't UTF-8"
   missing_column  | "the header must name the columns from, to and rise_m"
   no_runs         | "there are no measurements below the header"
+  stray_quote     | "a quote, such as a ditto mark, runs on into the next measurement"
   blank_name      | "a mark has no name"
   unprintable     | "a mark's name has a control character"
   same_mark       | "a measurement must join two different marks"
@@ -23,6 +24,8 @@ pub table Mistake | message: Str {
 }
 
 pub data BadLine { line: Size, mistake: Mistake }
+
+const cell_ends = ascii_set(",\n")
 
 pub fn decode(bytes: [u8]) -> Str {
   if bytes.utf8() is some(text) { return text }
@@ -42,6 +45,7 @@ pub fn parse(text: Str) -> Survey {
   var marks = Map<Text, Size>(), runs = List<Run>()
   while rows.next() {
     line = rows.line
+    if has_swallowed_a_row(rows.row) { fail BadLine { line, mistake: :stray_quote } }
     from = mark_number(edit marks, mark_name(rows.row[from_column], line))
     to = mark_number(edit marks, mark_name(rows.row[to_column], line))
     if from == to { fail BadLine { line, mistake: :same_mark } }
@@ -56,6 +60,16 @@ pub fn parse(text: Str) -> Survey {
 fn column(rows: csv.Reader, name: Str) -> Size {
   rows.names.find_where(heading => heading == name)
     else fail BadLine { line: rows.line, mistake: :missing_column }
+}
+
+// To CSV, two stray quotes in one column make a single cell of all that's between them. That's a
+// line break and at least a row's worth of cells, with a rise among them.
+fn has_swallowed_a_row(cells: [Text]) -> Bool {
+  cells.any(cell => {
+    cell.has('\n')
+      and cell.count(",") >= cells.size - 1
+      and cell.split_in(cell_ends).any(part => part.trim().to_float() is not none)
+  })
 }
 
 // An accent can be encoded in two ways that look alike, and mustn't split a mark in two.
