@@ -16,6 +16,11 @@ test "an accent names the same mark however it's encoded" {
   expect parse_rows("M\u{f4}le,A,1\nA,Mo\u{302}le,-1").marks == ["M\u{f4}le", "A"]
 }
 
+test "a doubled or invisible space doesn't make a second mark" {
+  again = each("North  Quay", "North\u{a0}Quay", "North Quay\u{200b}")
+  expect parse_rows("North Quay,A,1\nA,{again},-2").marks == ["North Quay", "A"]
+}
+
 test "any rise is read exactly" (rise: Int) {
   size = i128(rise).abs()
   sign = if rise < 0 { "-" } else { "" }
