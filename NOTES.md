@@ -32,7 +32,9 @@
 - A loop is added up in the direction of its earliest line. An error equal to the tolerance passes.
 - There are no suspects while every loop passes.
 - The only link between two groups of loops is dangling too, since nothing checks it.
-- Names are trimmed, and an accent matches however it's encoded. Case matters: BM1 isn't bm1.
+- Names that differ only in invisible characters, in the kind or number of spaces between words or
+  at the ends, or in how an accent is encoded are one mark. It's shown as it was first spelled.
+  Case matters: BM1 isn't bm1.
 - A measurement from a mark to itself, a name that's blank or has a control character, and a file
   with no measurements are refused. Empty lines are passed over, but count in line numbers. A line
   of only spaces or commas is refused.

@@ -42,19 +42,19 @@ pub fn parse(text: Str) -> Survey {
   to_column = column(rows, "to")
   rise_column = column(rows, "rise_m")
 
-  var marks = Map<Text, Size>(), runs = List<Run>()
+  var marks = Marks {}, runs = List<Run>()
   while rows.next() {
     line = rows.line
     if has_swallowed_a_row(rows.row) { fail BadLine { line, mistake: :stray_quote } }
-    from = mark_number(edit marks, mark_name(rows.row[from_column], line))
-    to = mark_number(edit marks, mark_name(rows.row[to_column], line))
+    from = marks.number(rows.row[from_column], line)
+    to = marks.number(rows.row[to_column], line)
     if from == to { fail BadLine { line, mistake: :same_mark } }
     rise = Meters.read(rows.row[rise_column].trim()) else fail BadLine { line, mistake: :bad_rise }
     runs.push(Run { from, to, rise: rise.units, line })
   }
 
   if runs.is_empty() { fail BadLine { line: rows.line, mistake: :no_runs } }
-  Survey { marks: marks.keys(), runs }
+  Survey { marks: marks.names, runs }
 }
 
 fn column(rows: csv.Reader, name: Str) -> Size {
@@ -72,15 +72,22 @@ fn has_swallowed_a_row(cells: [Text]) -> Bool {
   })
 }
 
-// An accent can be encoded in two ways that look alike, and mustn't split a mark in two.
-fn mark_name(cell: Str, line: Size) -> Text {
+// A mark is shown as it was first spelled, and `numbers` finds it by how that looks.
+data Marks { names: List<Text> = [], numbers: Map<Text, Size> = Map() }
+
+fn Marks.number(edit self, cell: Str, line: Size) -> Size {
   name = unicode.nfc(unicode.trim(cell))
-  if name.is_empty() { fail BadLine { line, mistake: :blank_name } }
   if name.chars.any(c => c.is_unsafe_to_print()) { fail BadLine { line, mistake: :unprintable } }
-  name
+  key = appearance(name)
+  if key.is_empty() { fail BadLine { line, mistake: :blank_name } }
+  number = @numbers.get_or_insert(key, @names.size)
+  if number == @names.size { @names.push(name) }
+  number
 }
 
-fn mark_number(edit marks: Map<Text, Size>, name: Str) -> Size {
-  next = marks.size
-  marks.get_or_insert(name, next)
+// What a reader can't see mustn't split a mark in two: an invisible character, the kind or number
+// of spaces, or how an accent is encoded.
+fn appearance(name: Str) -> Text {
+  visible = unicode.split_where(name, c => unicode.is_default_ignorable(c)).join("")
+  unicode.nfc(unicode.words(visible).join(" "))
 }
