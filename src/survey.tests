@@ -14,6 +14,11 @@ test "a spreadsheet's export is read, whatever its other columns" {
     == Survey { marks: ["BM1", "Pier, east"], runs: [Run { from: 0, to: 1, rise: 20000, line: 2 }] }
 }
 
+test "other columns may share a heading" {
+  expect parse("from,Staff,to,Staff,rise_m\nA,1,B,2,0.5\n").runs
+    == [Run { from: 0, to: 1, rise: 5000, line: 2 }]
+}
+
 test "an accent names the same mark however it's encoded" {
   expect parse_rows("M\u{f4}le,A,1\nA,Mo\u{302}le,-1").marks == ["M\u{f4}le", "A"]
 }
