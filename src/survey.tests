@@ -19,6 +19,24 @@ test "other columns may share a heading" {
     == [Run { from: 0, to: 1, rise: 5000, line: 2 }]
 }
 
+test "other columns make no difference, and one of the three can't be repeated" (seed: u64) {
+  var rng = random.new(seed)
+  needed: List<(Text, Text)> = [("from", "A"), ("to", "B"), ("rise_m", "0.5")]
+  others: List<Text> = ["", "note", " Note", "staff", "rise"]
+  var columns = needed + List.filled_by(rng.below(6), at => (others[rng.below(5)], "{at}"))
+  rng.shuffle(edit columns)
+  (header, row) = (columns.map(pair => pair.0).join(","), columns.map(pair => pair.1).join(","))
+  expect parse("{header}\n{row}") == parse_rows("A,B,0.5")
+  expect parse("{header},{each("from", " To", "RISE_M")}\n{row},1") fails csv.ParseError {
+    line: 1,
+    kind: :duplicate_column,
+  }
+
+  for ragged in ["{row},", row.cut_last(',').0] {
+    expect parse("{header}\n{ragged}") fails csv.ParseError { line: 2, kind: :wrong_cell_count }
+  }
+}
+
 test "an accent names the same mark however it's encoded" {
   expect parse_rows("M\u{f4}le,A,1\nA,Mo\u{302}le,-1").marks == ["M\u{f4}le", "A"]
 }
