@@ -36,8 +36,10 @@ pub fn decode(bytes: [u8]) -> Str {
 
 // Reads CSV that has the columns from, to and rise_m, in any order and among any others.
 pub fn parse(text: Str) -> Survey {
-  var rows = csv.named_reader(text, ',')
-  rows.rename_columns(name => name.trim().lower_ascii())
+  // A named reader would refuse other columns that share a heading.
+  var rows = csv.reader(text, ',')
+  if not rows.next() { fail BadLine { line: rows.line, mistake: :missing_column } }
+  width = rows.row.size
   from_column = column(rows, "from")
   to_column = column(rows, "to")
   rise_column = column(rows, "rise_m")
@@ -45,6 +47,7 @@ pub fn parse(text: Str) -> Survey {
   var marks = Marks {}, runs = List<Run>()
   while rows.next() {
     line = rows.line
+    if rows.row.size != width { fail csv.ParseError { line, kind: :wrong_cell_count } }
     if has_swallowed_a_row(rows.row) { fail BadLine { line, mistake: :stray_quote } }
     from = marks.number(rows.row[from_column], line)
     to = marks.number(rows.row[to_column], line)
@@ -57,8 +60,14 @@ pub fn parse(text: Str) -> Survey {
   Survey { marks: marks.names, runs }
 }
 
+// The reader has to be at the header.
 fn column(rows: csv.Reader, name: Str) -> Size {
-  rows.names.find_where(heading => heading == name)
+  headings = rows.row.map(cell => cell.trim().lower_ascii())
+  if headings.count(heading => heading == name) > 1 {
+    fail csv.ParseError { line: rows.line, kind: :duplicate_column }
+  }
+
+  headings.find_where(heading => heading == name)
     else fail BadLine { line: rows.line, mistake: :missing_column }
 }
 
