@@ -1,6 +1,7 @@
 // Reads a picture back from its SVG, as a viewer would show it. This follows the SVG standard and
 // shares no geometry with the code that draws. All points are the page's.
 import math { tau }
+import unicode
 import vectors { Vec2, vec2 }
 
 pub type Spot = Vec2<F64>
@@ -266,4 +267,22 @@ test "an arc goes the way that its flags say" {
   region = seen.regions[0]
   expect approach(region.trace, vec2(12.07, 7.93)).gap < slack
   expect region.covers(vec2(11.0, 9.0)) and not region.covers(vec2(14.0, 6.0))
+}
+
+// Whether a viewer keeps each arrow and rise in this line after what's written before it. By the
+// Unicode Bidirectional Algorithm, spaces, signs and figures are drawn into the right-to-left text
+// that they follow, unless a left-to-right letter or U+200E comes between.
+pub fn keeps_its_order(line: Str) -> Bool {
+  var is_leftward = false
+  for c in line.chars {
+    if unicode.script(c) is :hebrew | :arabic | :syriac | :thaana | :nko | :adlam {
+      is_leftward = true
+    } else if unicode.is_letter(c) or c == '\u{200e}' {
+      is_leftward = false
+    } else if is_leftward and c is '→' | ',' {
+      return false
+    }
+  }
+
+  true
 }

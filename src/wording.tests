@@ -1,4 +1,5 @@
 import ./model
+import ./viewer
 
 expect signed_millimeters(40) == "+4.0 mm"
 expect signed_millimeters(-3) == "−0.3 mm"
@@ -26,4 +27,9 @@ test "the counts are shown as the spec's formula" {
   measured = model.survey_from("A,B,0 A,B,0 C,D,0")
   expect counts(measured, findings.examine(measured, 0))
     == "3 measurements − 4 marks + 2 networks = 1 loop"
+}
+
+test "a measurement between Hebrew names isn't shown backward" {
+  measured = model.survey_from("רציף,מזח,1.5")
+  expect viewer.keeps_its_order(measurement(measured, measured.runs[0]))
 }
