@@ -1,3 +1,4 @@
+import random
 import ./model
 import ./viewer
 
@@ -119,6 +120,38 @@ test "the lists have the suspects, loops that add up by hand, and the dangling r
       expect group.starts_with("{index + 1} ")
       expect group.count(line) == Int(found.suspects[index].has(at))
     }
+  }
+}
+
+// Some end in a figure or a sign, and one is long enough to be wrapped.
+const names_in_many_scripts: List<Text> = [
+  "Quay",
+  "Môle 2",
+  "7",
+  "码头",
+  "רציף",
+  "מזח 3",
+  "Pier א",
+  "(رصيف)",
+  "٤٢",
+  "ﻣﻴﻨﺎء",
+  "ބަނދަރު",
+  "ߞߏ",
+  "𞤀𞤣",
+  "نقطة القياس عند مدخل الميناء القديم قرب المنارة الشرقية الكبيرة",
+]
+
+test "arrows and rises stay in order, whichever way the names are written" (seed: u64) {
+  var rng = random.new(seed), names = copy names_in_many_scripts
+  rng.shuffle(edit names)
+  measured = Survey {
+    marks: names[..5],
+    runs: model.survey_from("A,B,1 B,C,0 C,D,0 D,A,0 A,E,-1").runs,
+  }
+
+  picture = svg(measured, findings.examine(measured, 3))
+  for line in viewer.listed(picture) + viewer.chart(picture).runs.map(run => run.title) {
+    expect viewer.keeps_its_order(line)
   }
 }
 
