@@ -40,6 +40,7 @@
   of only spaces or commas is refused.
 - A quoted cell may take several lines. But one that also has a number and a row's worth of commas
   is refused, since that's what two ditto marks make of the measurements between them.
+- Routes and measurements read from left to right, even if their names are written right to left.
 - A name is nearer to its own mark than to any other, or else has a line to it.
 - Where loops overlap, the smaller is shaded on top. An error is written in, or points to, a part of
   its loop that's left showing. If there's no such part with room, it's on the other loop's shading.

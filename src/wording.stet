@@ -24,13 +24,27 @@ pub fn loop_name(index: Size) -> Text { "L{index + 1}" }
 pub fn group_name(index: Size) -> Text { "S{index + 1}" }
 
 pub fn measurement(survey: Survey, run: Run) -> Text {
-  "line {run.line}: {survey.marks[run.from]} → {survey.marks[run.to]}, {signed_meters(run.rise)}"
+  (from, to) = (inline_name(survey, run.from), inline_name(survey, run.to))
+  "line {run.line}: {from} → {to}, {signed_meters(run.rise)}"
+}
+
+// A viewer would show the arrow or figure after a right-to-left name on the wrong side of it, and
+// an invisible left-to-right mark stops that.
+fn inline_name(survey: Survey, mark: Size) -> Text {
+  name = survey.marks[mark]
+  if name.chars.any(c => is_right_to_left(c)) { "{name}\u{200e}" } else { name }
+}
+
+// The blocks that Unicode keeps for such scripts.
+fn is_right_to_left(c: Char) -> Bool {
+  Int(c) is 0x590..=0x8ff | 0xfb1d..=0xfdff | 0xfe70..=0xfefc | 0x10800..=0x10fff
+    | 0x1e800..=0x1efff
 }
 
 // The marks that a loop passes, in the direction in which its error is added up.
 pub fn route(survey: Survey, steps: [Step]) -> Text {
   marks = [steps[0].start(survey.runs)] + steps.map(step => step.end(survey.runs))
-  marks.map(mark => survey.marks[mark]).join(" → ")
+  marks.map(mark => inline_name(survey, mark)).join(" → ")
 }
 
 // The file's lines that make up a loop, each with the sign that it has in the sum.
