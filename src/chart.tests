@@ -223,3 +223,30 @@ test "a loop that's inside another isn't painted over" {
     tag => scene.seen.regions.count(region => region.covers(tag.spot())) > 1
   )
 }
+
+test "an error isn't written over an arrowhead" {
+  seen = scene_of(model.survey_from("A,B,0 ".repeat(6)), 3).seen
+  for run in seen.runs {
+    expect not seen.tags.any(tag => run.arrow.all(corner => tag.box.distance_to(corner) == 0.0))
+  }
+}
+
+test "two suspects that cross don't have their badges in one place" {
+  rows = "3,6,0 5,6,0.0001 5,2,0 6,4,0 0,3,-0.0001 6,3,0.0001 2,5,-0.0001 2,3,-0.0001 1,4,0.0006 "
+    + "1,3,0 2,7,0 3,4,0.0001 7,4,0 5,0,0.0001 1,7,0.0001 0,7,0.0001 7,6,0.0001 2,5,0.0001 "
+    + "7,4,-0.0001 6,3,0.0001 4,2,0.0001 1,4,0 2,5,0.0001"
+  badges = scene_of(model.survey_from(rows), 5).seen.badges
+  expect badges.size > 1
+  for at, badge in badges {
+    expect badges[..at].all(other => distance(badge.center, other.center) > 21.0)
+  }
+}
+
+test "errors don't cover each other when every pair of 12 marks is measured" {
+  var rows = List<Text>()
+  for from in 0..12 {
+    for to in 0..from { rows.push("M{from},M{to},0") }
+  }
+
+  scene_of(model.survey_from(rows.join(" ")), 3).expect_no_label_covered()
+}
