@@ -1,4 +1,5 @@
 // These tests read the finished picture back, and check where things are on its chart.
+import vectors { vec2 }
 import ./loops { Step }
 import ./model
 import ./picture
@@ -158,6 +159,20 @@ fn Scene.expect_no_label_covered(self) {
   }
 }
 
+fn Scene.expect_no_arrow_or_badge_covered(self) {
+  corners = @seen.runs.flat_map(run => run.arrow)
+  for box in @seen.tags.map(tag => tag.box) + @seen.names.map(name => name.box) {
+    inside = viewer.Box { low: box.low + vec2(slack, slack), high: box.high - vec2(slack, slack) }
+    expect corners.all(corner => inside.distance_to(corner) > 0.0)
+  }
+
+  radius = 10.5
+  for at, badge in @seen.badges {
+    expect (corners + @seen.dots).all(spot => distance(spot, badge.center) > radius)
+    expect @seen.badges[..at].all(other => distance(other.center, badge.center) > 2.0 * radius)
+  }
+}
+
 fn Scene.expect_all_in_place(self) {
   @expect_runs_join_their_marks()
   @expect_no_run_hidden()
@@ -167,6 +182,7 @@ fn Scene.expect_all_in_place(self) {
   @expect_names_at_their_marks()
   @expect_errors_in_their_loops()
   @expect_no_label_covered()
+  @expect_no_arrow_or_badge_covered()
 }
 
 const harbor: [u8] = embed "../examples/harbor.csv"
@@ -188,6 +204,15 @@ test "everything is in its place in a tangled survey" (seed: u64) {
   for (mark_count, run_count) in [(4, 7), (7, 11), (12, 20)] {
     scene_of(model.tangle(seed, mark_count, run_count), 3).expect_all_in_place()
   }
+}
+
+test "no label covers anything but lines, even in a crowded survey" {
+  set_time_limit(300s)
+  (mark_count, run_count) = each((2, 70), (5, 60), (12, 70))
+  scene = scene_of(model.tangle(u64(each(0..2)), mark_count, run_count), 3)
+  scene.expect_no_label_covered()
+  scene.expect_no_arrow_or_badge_covered()
+  scene.expect_names_at_their_marks()
 }
 
 test "a repeat that's short of room isn't drawn along the first measurement" {
