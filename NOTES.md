@@ -41,7 +41,8 @@
 - A quoted cell may take several lines. But one that also has a number and a row's worth of commas
   is refused, since that's what two ditto marks make of the measurements between them.
 - Routes and measurements read from left to right, even if their names are written right to left.
-- A name is nearer to its own mark than to any other, or else has a line to it.
+- A name is nearer to its own mark than to any other, and a badge is on its run, or else each has a
+  line to it. No name, error or badge covers another, a mark or an arrowhead.
 - Where loops overlap, the smaller is shaded on top. An error is written in, or points to, a part of
   its loop that's left showing. If there's no such part with room, it's on the other loop's shading.
 - `--out` may not name the measurements' own file, or an exact copy, however they were read.

@@ -13,11 +13,11 @@ import ./wording
 pub fn draw(edit writing: Drawing, survey: Survey, findings: Findings, placed: Layout) {
   var placer = Placer.new(placed.arcs)
   for point in placed.marks { placer.reserve(Rect.centered(point, vec2(12.0, 12.0))) }
+  for arc in placed.arcs { placer.reserve(Rect.around(chart.arrowhead(arc))) }
   for at, group in findings.suspects {
     for run in group {
-      area = Rect.centered(placed.arcs[run].at(0.36), vec2(22.0, 22.0))
-      placer.reserve(area)
-      writing.add(badge(at, area.center()), area)
+      label = placer.along(placed.arcs[run], vec2(22.0, 22.0))
+      writing.add("{leader(label)}{badge(at, label.area.center())}", label.area)
     }
   }
 

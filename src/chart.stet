@@ -60,10 +60,14 @@ pub type Status = checked | dangling | suspect
 
 // A run's line, with an arrowhead for the direction in which it was measured.
 pub fn run_line(arc: Arc, status: Status) -> Html {
+  arrow = arrowhead(arc).map(corner => xy(corner)).join("L")
+  "<path class='run {status.name}' d='{arc_path(arc)}'/><path class='arrow {status.name}' d='M{arrow}Z'/>"
+}
+
+pub fn arrowhead(arc: Arc) -> List<Point> {
   along = geometry.direction(arc.heading(0.66))
   corners = [vec2(5.0, 0.0), vec2(-5.0, 4.0), vec2(-5.0, -4.0)]
-  arrow = corners.map(corner => xy(arc.at(0.66) + corner.rotate(along))).join("L")
-  "<path class='run {status.name}' d='{arc_path(arc)}'/><path class='arrow {status.name}' d='M{arrow}Z'/>"
+  corners.map(corner => arc.at(0.66) + corner.rotate(along))
 }
 
 // The highlight that goes under a suspect's line.

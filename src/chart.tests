@@ -84,14 +84,15 @@ fn Scene.expect_only_suspects_highlighted(self) {
       drawn = @drawn(run)
       expect drawn.class == "run suspect" and @seen.glows.has(drawn.trace)
       expect @seen.badges.any(
-        badge => badge.name == "S{at + 1}" and are_on([badge.center], [drawn.trace])
+        badge => badge.name == "S{at + 1}" and are_on([badge.spot()], [drawn.trace])
       )
     }
   }
 
   // A badge on a mark could belong to any of its runs.
   for badge in @seen.badges {
-    expect @seen.dots.all(dot => distance(dot, badge.center) > 10.0)
+    expect @seen.dots.all(dot => distance(dot, badge.spot()) > 10.0)
+    if badge.leader is some(leader) { expect distance(leader[0], badge.center) < 16.0 }
   }
 }
 
@@ -256,12 +257,14 @@ test "an error isn't written over an arrowhead" {
   }
 }
 
-test "two suspects that cross don't have their badges in one place" {
+test "two short suspects side by side don't have their badges in one place" {
   rows = "3,6,0 5,6,0.0001 5,2,0 6,4,0 0,3,-0.0001 6,3,0.0001 2,5,-0.0001 2,3,-0.0001 1,4,0.0006 "
     + "1,3,0 2,7,0 3,4,0.0001 7,4,0 5,0,0.0001 1,7,0.0001 0,7,0.0001 7,6,0.0001 2,5,0.0001 "
     + "7,4,-0.0001 6,3,0.0001 4,2,0.0001 1,4,0 2,5,0.0001"
-  badges = scene_of(model.survey_from(rows), 5).seen.badges
-  expect badges.size > 1
+  scene = scene_of(model.survey_from(rows), 5)
+  scene.expect_only_suspects_highlighted()
+  badges = scene.seen.badges
+  expect badges.size > 1 and badges.any(badge => badge.leader is not none)
   for at, badge in badges {
     expect badges[..at].all(other => distance(badge.center, other.center) > 21.0)
   }

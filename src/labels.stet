@@ -11,7 +11,6 @@ pub data Label { area: Rect, points_to: Point? = none }
 pub type Placer { lines: Board, taken: Map<Cell, List<Rect>> }
 
 const cell_size = 128.0
-const cover_cost = 100.0
 
 pub fn Placer.new(arcs: [Arc]) -> Placer {
   var lines = Board.new()
@@ -50,6 +49,20 @@ pub fn Placer.on(edit self, point: Point, size: Point) -> Label? {
   if @covers_a_label(area) or @lines.clearance(point) < 0.4 * size.y { return none }
   @reserve(area)
   Label { area }
+}
+
+// Puts a label on an arc, or if that has no room, some way off with a line to it.
+pub fn Placer.along(edit self, arc: Arc, size: Point) -> Label {
+  spots = [0.36, 0.28, 0.44, 0.2, 0.52, 0.82].map(fraction => arc.at(fraction))
+  for spot in spots {
+    area = Rect.centered(spot, size)
+    if @covers_a_label(area) { continue }
+    @reserve(area)
+    return Label { area }
+  }
+
+  @reserve(Rect.centered(spots[0], vec2(6.0, 6.0)))
+  @away_from(spots[0], size)
 }
 
 // Puts a label some way from a point, with a line to it.
@@ -137,7 +150,7 @@ fn spots_across(outline: [Point]) -> List<Point> {
 }
 
 fn Placer.cheapest_around(edit self, point: Point, size: Point, gaps: [F64]) -> Label {
-  var best = Label { area: Rect.centered(point, size) }, least = F64.infinity()
+  var best: Label? = none, least = F64.infinity()
   for gap in gaps {
     needs_line = gap > 18.0
     for step in 0..16 {
@@ -145,8 +158,7 @@ fn Placer.cheapest_around(edit self, point: Point, size: Point, gaps: [F64]) -> 
       reach = (toward.scale(1.5)).map(part => part.clamp(-1.0, 1.0)).times(size.scale(0.5))
       area = Rect.centered(point + toward.scale(gap) + reach, size)
       var cost = gap / 8.0 + if needs_line { 3.0 } else { 0.0 }
-      if @covers_a_label(area) { cost += cover_cost }
-      if cost >= least { continue }
+      if cost >= least or @covers_a_label(area) { continue }
 
       // With no line, a label is read as the nearest mark's, and its text may not fill its area.
       doubt = min(gap + 4.0 + size.x / 10.0, board.reach)
@@ -159,8 +171,24 @@ fn Placer.cheapest_around(edit self, point: Point, size: Point, gaps: [F64]) -> 
     }
   }
 
-  @reserve(best.area)
-  best
+  label = best else Label { area: @free_area_around(point, size), points_to: point }
+  @reserve(label.area)
+  label
+}
+
+// Searches wider and wider rings, and there's always room outside the chart.
+fn Placer.free_area_around(self, point: Point, size: Point) -> Rect {
+  var count = 16
+  loop {
+    radius = F64(count) * size.y / tau
+    for step in 0..count {
+      area =
+        Rect.centered(point + geometry.direction(F64(step) * tau / F64(count)).scale(radius), size)
+      if not @covers_a_label(area) { return area }
+    }
+
+    count += 6
+  }
 }
 
 fn Placer.covers_a_label(self, area: Rect) -> Bool {

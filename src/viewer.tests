@@ -15,9 +15,9 @@ pub type Trace = List<Spot>
 pub data Box { low: Spot, high: Spot }
 pub data DrawnRun { title: Text, class: Text, trace: Trace, arrow: Trace }
 pub data Region { class: Text, trace: Trace }
-pub data Badge { name: Text, center: Spot }
 
 // `leader` is the line from a label to what it describes, if it has one.
+pub data Badge { name: Text, center: Spot, leader: Trace? }
 pub data Name { text: Text, box: Box, leader: Trace? }
 pub data Tag { class: Text, name: Text, error: Text, box: Box, leader: Trace? }
 
@@ -43,15 +43,10 @@ pub fn chart(svg: Str) -> Chart {
       "path glow" => seen.glows.push(element.trace())
       "title " => seen.runs.push(read_run(element, rest))
       "circle mark" => seen.dots.push(element.spot("cx", "cy"))
-      "g badge" => seen.badges.push(read_badge(rest))
+      "g badge" => seen.badges.push(read_badge(rest, leader_in(elements[..at])))
       "g tag" => seen.tags.push(read_tag(element, rest))
       "text name" => {
-        leader = if elements[at - 1].kind() == "circle tip" {
-          elements[at - 2].trace()
-        } else {
-          none
-        }
-
+        leader = leader_in(elements[..at])
         seen.names.push(Name { text: element.text, box: element.text_box(), leader })
       }
       else => {}
@@ -92,11 +87,17 @@ fn read_run(title: Element, rest: [Element]) -> DrawnRun {
   DrawnRun { title: title.text, class: line.class(), trace: line.trace(), arrow: arrow.trace() }
 }
 
-fn read_badge(rest: [Element]) -> Badge {
+// The leader of the name or badge that comes just after these elements.
+fn leader_in(before: [Element]) -> Trace? {
+  if before[before.size - 1].kind() != "circle tip" { return none }
+  before[before.size - 2].trace()
+}
+
+fn read_badge(rest: [Element], leader: Trace?) -> Badge {
   [disk, name, ..] = rest else panic("a badge has a disk and a name")
   center = disk.spot("cx", "cy")
   expect distance(name.spot("x", "y"), center) < disk.number("r") / 2.0
-  Badge { name: name.text, center }
+  Badge { name: name.text, center, leader }
 }
 
 fn read_tag(group: Element, rest: [Element]) -> Tag {
@@ -226,6 +227,11 @@ pub fn Box.overlaps(self, other: Box) -> Bool {
 // Where a tag says that its loop is.
 pub fn Tag.spot(self) -> Spot {
   if @leader is some(line) { end_of(line) } else { @box.center() }
+}
+
+// Where a badge says that its run is.
+pub fn Badge.spot(self) -> Spot {
+  if @leader is some(line) { end_of(line) } else { @center }
 }
 
 pub fn end_of(trace: [Spot]) -> Spot { trace[trace.size - 1] }
