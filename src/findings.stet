@@ -25,6 +25,8 @@ pub data Findings {
 }
 
 pub fn examine(survey: Survey, tolerance: Tolerance) -> Findings {
+  // The tolerance that's reported is the one that the loops are judged by.
+  claim result.tolerance == tolerance
   claim result.closures.map(closure => closure.steps) == basis.shortest_loops(survey)
   claim every closure in result.closures { is_exact(closure, survey, tolerance) }
   claim every closure in result.closures { loops.forms_loop(closure.steps, survey.runs) }
@@ -90,7 +92,8 @@ pub fn examine(survey: Survey, tolerance: Tolerance) -> Findings {
   Findings { tolerance, network_count, closures, loops_of_run, suspects: groups }
 }
 
-// What the claims above call clear is what running the command on the remaining lines would say.
+// What the claims above call clear is what examining the remaining runs would say. Reading the file
+// again could also renumber the marks, and it's only tested that this changes nothing.
 pub proof fn clear_means_a_rerun_passes(survey: Survey, run: Size, tolerance: Tolerance) {
   claim if remainder.without(survey, run) returns left
       and examine(left.rest, tolerance) returns rerun {
