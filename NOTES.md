@@ -8,7 +8,18 @@
   command would choose if that line were deleted. So two loops that shared the measurement merge,
   and the merged loop has to be within tolerance too.
 - **Does "the remaining loops" cover separate networks?** Yes, all of the file. With a bad
-  measurement in each of two networks, no single removal is enough, so there's no suspect.
+  measurement in each of two networks, no single removal is enough, so there's no suspect. Nor is
+  there with one on each side of a dangling link. The alternative is to judge each part by itself.
+- **Should repeats be compared with each other?** Each is compared only with the first, as the
+  spec's loop count requires. So readings of 0, +3 and −3 mm pass, though two are 6 mm apart, and
+  the same readings fail with +3 first. The alternative is to judge their whole spread as well.
+- **Are BM1 and bm1 one mark?** They're two, so a slip of case opens a loop, and its runs are shown
+  as dangling. The same goes for letters of two alphabets that look alike. The alternative is to
+  ignore case, which would merge marks that a crew meant to keep apart.
+- **Should a line of only commas be passed over?** Spreadsheets can export them. It's refused by its
+  number, in case it's a measurement that was wiped.
+- **Does a survey ever have over 100 runs at one mark?** The layout isn't made for that: it takes
+  many seconds, and marks begin to overlap. It would need a separate way to draw such a mark.
 
 ## Rules that must always hold
 1. A loop's error is the exact sum of its measurements, in whole tenths of a millimeter, with the

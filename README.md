@@ -54,18 +54,23 @@ nothing gets past these checks, but only tested that the search always satisfies
 - The loops that remain without a group's first line use none of the group's other lines.
 
 Only tested:
-- That the loops are the shortest, against models that try every loop in surveys of up to 60 lines.
+- That the loops are the shortest, against models that try every loop in surveys of up to 60 lines,
+  and that the largest comes first.
 - Two shortcuts in finding suspects: that deleting any other line of a group gives the same verdict
   as deleting its first, and that a failing loop is still chosen when a line that isn't on it is
   deleted. The tests delete each line in turn and start again, in surveys of up to about 200 lines.
-- Reading the CSV and the options, and saving the picture.
+- Reading the CSV and the options, the verdict's words and counts, and saving the picture.
 - The layout and the picture. The tests read the SVG back, for the example and for generated surveys
   of up to 20 lines. They check where each run, arrowhead, highlight, badge, name and error is, that
-  nothing is off the page, and that the listed loops add up by hand.
+  nothing is off the page, and that the listed loops add up by hand. On up to 70 lines, they check
+  that no label covers another label, a mark or an arrowhead.
 
-The layout is a search, so runs can cross even where they needn't, and in a dense survey lines and
-labels can hide each other. The lists then still have every loop, suspect and dangling run.
+The layout is a search, so runs can cross even where they needn't. In a dense survey, lines can run
+under or across labels, smaller loops can cover a larger one, and marks can overlap around one that
+has over 100 runs. The lists then still have every loop, suspect and dangling run.
 
 A harbor's survey takes under a second, and a mesh of 10,000 measurements about 3 seconds. Tangled
 or larger ones are much slower: 3,000 measurements between random marks take 50 seconds and 700 MB,
-and a mesh of 39,000 takes 90.
+and a mesh of 39,000 takes 90. So are busy marks: 300 runs from one mark, or 365 repeats of one
+pair, take 10 seconds. A failing loop of 1,000 sections that were each measured twice takes 7, and
+one of 2,000 takes 80.
