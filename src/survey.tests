@@ -206,6 +206,13 @@ test "whatever stray quotes the notes have, no measurement is lost" (
   }
 }
 
+test "a stray quote in the header doesn't take in the first measurement" {
+  expect parse("from,to,rise_m,\"note\nA,B,1,\"\nB,A,-2,\n") fails BadLine {
+    line: 1,
+    mistake: :stray_quote,
+  }
+}
+
 test "a real note may have line breaks, commas and figures" {
   note = each("windy,\nsecond try", "cold, wet, windy,\nand dark, too", "setups:\n12", "1, 2, 3, 4")
   expect parse("from,to,rise_m,note\nA,B,1,\"{note}\"\nB,A,-1,\n").runs.size == 2
