@@ -38,17 +38,16 @@ pub fn decode(bytes: [u8]) -> Str {
 pub fn parse(text: Str) -> Survey {
   // A named reader would refuse other columns that share a heading.
   var rows = csv.reader(text, ',')
-  if not rows.next() { fail BadLine { line: rows.line, mistake: :missing_column } }
+  if not next_row(edit rows) { fail BadLine { line: rows.line, mistake: :missing_column } }
   width = rows.row.size
   from_column = column(rows, "from")
   to_column = column(rows, "to")
   rise_column = column(rows, "rise_m")
 
   var marks = Marks {}, runs = List<Run>()
-  while rows.next() {
+  while next_row(edit rows) {
     line = rows.line
     if rows.row.size != width { fail csv.ParseError { line, kind: :wrong_cell_count } }
-    if has_swallowed_a_row(rows.row) { fail BadLine { line, mistake: :stray_quote } }
     from = marks.number(rows.row[from_column], line)
     to = marks.number(rows.row[to_column], line)
     if from == to { fail BadLine { line, mistake: :same_mark } }
@@ -58,6 +57,12 @@ pub fn parse(text: Str) -> Survey {
 
   if runs.is_empty() { fail BadLine { line: rows.line, mistake: :no_runs } }
   Survey { marks: marks.names, runs }
+}
+
+fn next_row(edit rows: csv.Reader) -> Bool {
+  if not rows.next() { return false }
+  if has_swallowed_a_row(rows.row) { fail BadLine { line: rows.line, mistake: :stray_quote } }
+  true
 }
 
 // The reader has to be at the header.
