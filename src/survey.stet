@@ -5,9 +5,15 @@ import unicode
 // Four places make its `units` whole tenths of a millimeter.
 pub type Meters = Decimal(4)
 
+// Three places make its `units` whole meters.
+pub type Kilometers = Decimal(3)
+
+// The distance leveled along a run, in meters. It's 0 if the survey was read without its lengths.
+pub type Length = Int where 0 <= it <= 50_000
+
 // One measurement: the mark `to` is higher than the mark `from` by `rise` tenths of a millimeter.
 // Marks are positions in `Survey.marks`, and `line` is where the file gives the measurement.
-pub data Run { from: Size, to: Size, rise: Int, line: Size }
+pub data Run { from: Size, to: Size, rise: Int, line: Size, length: Length = 0 }
 
 // Marks and runs are both in the order in which the file first mentions them.
 pub data Survey { marks: List<Text>, runs: List<Run> }
@@ -15,12 +21,14 @@ pub data Survey { marks: List<Text>, runs: List<Run> }
 pub table Mistake | message: Str {
   not_utf8        | "the text isn't UTF-8"
   missing_column  | "the header must name the columns from, to and rise_m"
+  no_lengths      | "the header must name the column length_km, which --per-root-km needs"
   no_runs         | "there are no measurements below the header"
   stray_quote     | "a quote, such as a ditto mark, runs on into the next measurement"
   blank_name      | "a mark has no name"
   unprintable     | "a mark's name has a control character"
   same_mark       | "a measurement must join two different marks"
   bad_rise        | "rise_m must be a number of meters with at most 4 decimals, such as -1.2045"
+  bad_length      | "length_km must be a number above 0 and at most 50, with at most 3 decimals"
 }
 
 pub data BadLine { line: Size, mistake: Mistake }
@@ -34,8 +42,9 @@ pub fn decode(bytes: [u8]) -> Str {
   fail BadLine { line: bad + 1, mistake: :not_utf8 }
 }
 
-// Reads CSV that has the columns from, to and rise_m, in any order and among any others.
-pub fn parse(text: Str) -> Survey {
+// Reads CSV that has the columns from, to and rise_m, in any order and among any others. With
+// `needs_lengths`, it has to have length_km too.
+pub fn parse(text: Str, needs_lengths: Bool = false) -> Survey {
   // A named reader would refuse other columns that share a heading.
   var rows = csv.reader(text, ',')
   if not next_row(edit rows) { fail BadLine { line: rows.line, mistake: :missing_column } }
@@ -43,6 +52,7 @@ pub fn parse(text: Str) -> Survey {
   from_column = column(rows, "from")
   to_column = column(rows, "to")
   rise_column = column(rows, "rise_m")
+  length_column = if needs_lengths { column(rows, "length_km", :no_lengths) } else { none }
 
   var marks = Marks {}, runs = List<Run>()
   while next_row(edit rows) {
@@ -52,11 +62,20 @@ pub fn parse(text: Str) -> Survey {
     to = marks.number(rows.row[to_column], line)
     if from == to { fail BadLine { line, mistake: :same_mark } }
     rise = Meters.read(rows.row[rise_column].trim()) else fail BadLine { line, mistake: :bad_rise }
-    runs.push(Run { from, to, rise: rise.units, line })
+    length = if length_column is some(at) { read_length(rows.row[at], line) } else { 0 }
+    runs.push(Run { from, to, rise: rise.units, line, length })
   }
 
   if runs.is_empty() { fail BadLine { line: rows.line, mistake: :no_runs } }
   Survey { marks: marks.names, runs }
+}
+
+fn read_length(cell: Str, line: Size) -> Length {
+  if Kilometers.read(cell.trim()) is some(given) and given > 0 {
+    if Length.of(given.units) is some(length) { return length }
+  }
+
+  fail BadLine { line, mistake: :bad_length }
 }
 
 fn next_row(edit rows: csv.Reader) -> Bool {
@@ -66,14 +85,14 @@ fn next_row(edit rows: csv.Reader) -> Bool {
 }
 
 // The reader has to be at the header.
-fn column(rows: csv.Reader, name: Str) -> Size {
+fn column(rows: csv.Reader, name: Str, if_missing: Mistake = :missing_column) -> Size {
   headings = rows.row.map(cell => cell.trim().lower_ascii())
   if headings.count(heading => heading == name) > 1 {
     fail csv.ParseError { line: rows.line, kind: :duplicate_column }
   }
 
   headings.find_where(heading => heading == name)
-    else fail BadLine { line: rows.line, mistake: :missing_column }
+    else fail BadLine { line: rows.line, mistake: if_missing }
 }
 
 // To CSV, two stray quotes in one column make a single cell of all that's between them. That's a

@@ -97,6 +97,41 @@ test "a rise that can't be held exactly is refused" {
   expect parse_rows("A,B,1\nB,C,{rise}") fails BadLine { line: 3, mistake: :bad_rise }
 }
 
+fn parse_lengths(rows: Str) -> List<Length> {
+  parse("from,to,rise_m, Length_km\n{rows}", needs_lengths: true).runs.map(run => run.length)
+}
+
+test "a length is read exactly, if it's above 0 and at most 50 km" (meters: u16) {
+  rows = "A,B,1,50\nB,C,1, 0.001 \nC,D,1,{meters / 1000}.{Int(meters % 1000).zero_pad(3)}"
+  if 0 < meters <= 50_000 {
+    expect parse_lengths(rows) == [50_000, 1, Length(meters)]
+  } else {
+    expect parse_lengths(rows) fails BadLine { line: 4, mistake: :bad_length }
+  }
+}
+
+test "a bad length is refused by its line, but only if lengths are needed" {
+  length = each("", "0", "0.000", "-0.2", "50.001", "0.0005", "0.2451", "about 30 m", "NaN", "1e99")
+  rows = "A,B,1,0.2\n\nB,C,1,{length}"
+  expect parse_lengths(rows) fails BadLine { line: 4, mistake: :bad_length }
+  expect parse("from,to,rise_m,length_km\n{rows}") == parse_rows("A,B,1\n\nB,C,1")
+}
+
+test "the column of lengths can't be missing or doubled, if it's needed" {
+  expect parse("from,to,rise_m\nA,B,1", needs_lengths: true) fails BadLine {
+    line: 1,
+    mistake: :no_lengths,
+  }
+
+  doubled = "length_km,from,to,rise_m,LENGTH_KM\n1,A,B,1,1"
+  expect parse(doubled, needs_lengths: true) fails csv.ParseError {
+    line: 1,
+    kind: :duplicate_column,
+  }
+
+  expect parse(doubled) == parse_rows("A,B,1")
+}
+
 test "other mistakes are refused by their line" {
   expect parse("A,B,1\n") fails BadLine { line: 1, mistake: :missing_column }
   expect parse("") fails BadLine { line: 1, mistake: :missing_column }
