@@ -38,6 +38,39 @@ test "the same holds where every mark is a junction" (seed: u64) {
     == model.short_loops_by_walking(survey.runs).sorted()
 }
 
+test "with lengths, the loops are the shortest by distance, and most runs come first" (
+  sample: model.Sample,
+  seed: u64,
+) {
+  traverse = model.survey_from(model.traverse_rows(seed, 10, 18).join(" "))
+  for plain in [
+    model.survey_of(sample),
+    model.tangle(seed, 5, 12),
+    model.tangle(seed, 12, 21),
+    traverse,
+  ] {
+    survey = model.with_lengths(plain, seed)
+    chosen = shortest_loops(survey)
+    expect chosen.map(steps => run_set(steps)).sorted()
+      == model.short_loops_by_walking(survey.runs).sorted()
+    expect chosen.map(steps => -steps.size).is_sorted()
+    for steps in chosen {
+      expect model.error_around(survey.runs, run_set(steps))
+        == Int(loops.misclosure(steps, survey.runs))
+    }
+  }
+}
+
+fn sets_by_length(rows: Str) -> List<Int> {
+  shortest_loops(model.leveled_from(rows)).map(steps => run_set(steps))
+}
+
+test "a tie in length goes to the fewest runs, and then to the earliest lines" {
+  expect sets_by_length("A,B,0,1 B,C,0,1 A,C,0,2 A,C,0,3") == [0b0111, 0b1100]
+  expect sets_by_length("A,B,0,1 B,C,0,1 A,C,0,2.001 A,C,0,3") == [0b0111, 0b1011]
+  expect sets_by_length("A,B,0,2 A,B,0,1 A,B,0,1") == [0b011, 0b110]
+}
+
 test "a tie across a ring makes two short loops, and not the ring" {
   expect runs_of_loops("A,B,0 B,C,0 C,D,0 D,E,0 E,A,0 A,C,0") == [[2, 3, 4, 5], [0, 1, 5]]
 }

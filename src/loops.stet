@@ -15,6 +15,8 @@ pub fn Step.end(self, runs: [Run]) -> Size {
 
 pub fn Step.reversed(self) -> Step { Step { run: @run, is_forward: not @is_forward } }
 
+pub fn walked_back(steps: [Step]) -> List<Step> { steps.reversed().map(step => step.reversed()) }
+
 // For each mark, the steps that leave it.
 pub fn exits(survey: Survey) -> List<List<Step>> {
   var by_mark = List.filled(survey.marks.size, List<Step>())

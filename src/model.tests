@@ -60,6 +60,23 @@ pub fn traverse_rows(seed: u64, junction_count: Size, link_count: Size) -> List<
   })
 }
 
+// The survey with lengths of one of several kinds: many ties, a few gauge ties among long lines, or
+// anything that's allowed.
+pub fn with_lengths(measured: Survey, seed: u64) -> Survey {
+  var rng = random.new(seed), result = copy measured
+  kind = rng.below(4)
+  for edit run in result.runs {
+    run.length = match kind {
+      0 => 1 + rng.below(3)
+      1 => 100 * (1 + rng.below(6))
+      2 => [20, 20, 900, 50_000][rng.below(4)]
+      else => 1 + rng.below(50_000)
+    }
+  }
+
+  result
+}
+
 // A long name reaches toward other marks in the picture.
 fn mark_name(mark: Int) -> Text {
   if mark % 3 == 0 { "M{mark}" } else { "Old Harbor Wall {mark}" }
@@ -68,6 +85,11 @@ fn mark_name(mark: Int) -> Text {
 // Reads rows such as "A,B,1.5", with spaces between them.
 pub fn survey_from(rows: Str) -> Survey {
   survey.parse("from,to,rise_m\n{rows.replace(" ", "\n")}")
+}
+
+// The same for rows such as "A,B,1.5,0.25", which end in a length.
+pub fn leveled_from(rows: Str) -> Survey {
+  survey.parse("from,to,rise_m,length_km\n{rows.replace(" ", "\n")}", needs_lengths: true)
 }
 
 pub fn has_run(set: Int, run: Int) -> Bool { ((set >> run) & 1) == 1 }
@@ -96,10 +118,19 @@ pub fn every_loop(runs: [Run]) -> List<Int> {
   List.filled_by(1 << runs.size, set => set).filter(set => error_around(runs, set) is not none)
 }
 
-// Takes every loop, shortest and then earliest first, that those before it don't add up to.
+pub fn length_of(runs: [Run], set: Int) -> Int {
+  var total = 0
+  for at, run in runs {
+    if has_run(set, at) { total += run.length }
+  }
+
+  total
+}
+
+// Takes every loop that those before it don't add up to, by length, then runs, then earlier lines.
 pub fn short_loops(runs: [Run]) -> List<Int> {
   var chosen = List<Int>(), sums = Set.of([0])
-  for set in every_loop(runs).sorted_by(set => u64(set).count_ones()) {
+  for set in every_loop(runs).sorted_by(set => (length_of(runs, set), u64(set).count_ones())) {
     if sums.has(set) { continue }
     chosen.push(set)
     sums.extend(sums.keys().map(sum => sum ^ set))
@@ -115,7 +146,7 @@ pub fn short_loops_by_walking(runs: [Run]) -> List<Int> {
 
   // Each of `reduced` has a latest run that none of those after it has.
   var chosen = List<Int>(), reduced = List<Int>()
-  for set in found.sorted_by(set => (u64(set).count_ones(), set)) {
+  for set in found.sorted_by(set => (length_of(runs, set), u64(set).count_ones(), set)) {
     var left = set
     for other in reduced { left = min(left, left ^ other) }
     if left == 0 { continue }
@@ -137,9 +168,10 @@ fn walk_on(runs: [Run], path: [Size], set: Int, edit found: List<Int>) {
   }
 }
 
-test "the two models of the short loops agree" (sample: Sample) {
-  runs = survey_of(sample).runs
-  expect short_loops_by_walking(runs) == short_loops(runs)
+test "the two models of the short loops agree" (sample: Sample, seed: u64) {
+  for runs in [survey_of(sample).runs, with_lengths(survey_of(sample), seed).runs] {
+    expect short_loops_by_walking(runs) == short_loops(runs)
+  }
 }
 
 pub fn network_count(survey: Survey) -> Int {

@@ -13,17 +13,17 @@ pub type Span {
   pub readonly open_runs: List<Size>,
 }
 
-// Starts with no loop chosen: each run outside a spanning forest gets a bit of its own.
+// Starts with no loop chosen: each run outside a spanning forest gets a bit of its own. The forest
+// takes the shortest runs, so that few are still open when the search has to reach far.
 pub fn Span.new(survey: Survey) -> Span {
-  var forest = graph.UnionFind.new(), span = Span { residues: [], open_runs: [] }
-  for index, run in survey.runs {
-    var residue = BitSet.new()
-    if not forest.union(run.from, run.to) {
-      residue.add(span.open_runs.size)
+  var forest = graph.UnionFind.new()
+  var span = Span { residues: List.filled(survey.runs.size, BitSet.new()), open_runs: [] }
+  positions = List.filled_by(survey.runs.size, index => Size(index))
+  for index in positions.sorted_by(index => survey.runs[index].length) {
+    if not forest.union(survey.runs[index].from, survey.runs[index].to) {
+      span.residues[index].add(span.open_runs.size)
       span.open_runs.push(index)
     }
-
-    span.residues.push(residue)
   }
 
   span
