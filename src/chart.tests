@@ -9,7 +9,7 @@ import ./viewer { Chart, DrawnRun, Region, Spot, approach, distance, end_of, sla
 data Scene { measured: Survey, found: Findings, seen: Chart }
 
 fn scene_of(measured: Survey, tolerance: Size) -> Scene {
-  found = findings.examine(measured, tolerance)
+  found = findings.examine(measured, :flat(tolerance))
   Scene { measured, found, seen: viewer.chart(picture.svg(measured, found)) }
 }
 

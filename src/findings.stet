@@ -2,21 +2,22 @@
 import ./basis
 import ./dangling
 import ./independence
-import ./loops { Loop, Tolerance }
+import ./loops { Loop }
 import ./remainder
 import ./survey { Survey }
 import ./suspects
+import ./tolerance { Allowance, Tolerance, is_within, permits }
 
 part proofs/findings
 
-// A loop with its error, in tenths of a millimeter.
-pub data Closure { steps: Loop, error: i128, passes: Bool }
+// A loop with its length in meters, and its error and allowance in tenths of a millimeter.
+pub data Closure { steps: Loop, length: Int, error: i128, allowance: Allowance, passes: Bool }
 
 pub data Findings {
   tolerance: Tolerance,
   network_count: Size,
 
-  // The largest loop is first.
+  // The loop with the most runs is first.
   closures: List<Closure>,
 
   // For each run, the positions in `closures` of the loops that it's on.
@@ -123,9 +124,13 @@ pub fn Findings.dangling_count(self) -> Size { @loops_of_run.count(found => foun
 
 pub fn Findings.failing_count(self) -> Size { @closures.count(closure => not closure.passes) }
 
-spec fn is_exact(closure: Closure, survey: Survey, tolerance: Int) -> Bool {
-  closure.error == closure.steps.sum(step => loops.signed_rise(step, survey.runs))
-    and closure.passes == (-tolerance <= closure.error <= tolerance)
+spec fn is_exact(closure: Closure, survey: Survey, tolerance: Tolerance) -> Bool {
+  closure.length == closure.steps.sum(step => loops.leveled(step, survey.runs))
+    and closure.error == closure.steps.sum(step => loops.signed_rise(step, survey.runs))
+    and closure.passes == permits(tolerance, closure.length, closure.error)
+    and closure.passes == (-closure.allowance <= closure.error <= closure.allowance)
+    and permits(tolerance, closure.length, closure.allowance)
+    and not permits(tolerance, closure.length, closure.allowance + 1)
 }
 
 spec fn is_on(run: Int, closure: Closure) -> Bool {
@@ -150,7 +155,9 @@ fn close_loops(survey: Survey, tolerance: Tolerance) -> List<Closure> {
   var closures = List<Closure>()
   for steps in take basis.shortest_loops(survey) {
     error = loops.misclosure(steps, survey.runs)
-    closures.push(Closure { steps, error, passes: loops.is_within(error, tolerance) })
+    length = loops.length(steps, survey.runs)
+    allowance = tolerance.allowance(length)
+    closures.push(Closure { steps, length, error, allowance, passes: is_within(error, allowance) })
   }
 
   closures

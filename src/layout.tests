@@ -2,7 +2,7 @@ import ./geometry { Segment, distance }
 import ./model
 import ./shapes
 
-fn layout_of(measured: Survey) -> Layout { arrange(measured, findings.examine(measured, 0)) }
+fn layout_of(measured: Survey) -> Layout { arrange(measured, findings.examine(measured, :flat(0))) }
 
 // Counts the places where two runs cross, away from their marks.
 fn crossings(layout: Layout) -> Int {

@@ -94,6 +94,15 @@ pub fn misclosure(steps: [Step], runs: [Run]) -> i128 {
   total
 }
 
+pub spec fn leveled(step: Step, runs: [Run]) -> Int { runs.get(step.run)?.length else 0 }
+
+// The distance leveled along the steps, in meters.
+pub fn length(steps: [Step], runs: [Run]) -> Int {
+  claim result == steps.sum(step => leveled(step, runs)) and result >= 0
+
+  steps.sum(step => Int(runs[step.run].length))
+}
+
 // A crew is never sent back over faultless work: if a loop's measurements agree with any heights
 // of its marks, it has no error.
 pub proof fn faultless_loop_closes(steps: [Step], runs: [Run], heights: [Int]) {
@@ -121,13 +130,4 @@ pub spec fn is_faultless(run: Run, heights: [Int]) -> Bool {
   run.from < heights.size
     and run.to < heights.size
     and run.rise == heights[run.to] - heights[run.from]
-}
-
-// How far a loop may fail to close, in either direction, in tenths of a millimeter.
-pub type Tolerance = Int where it >= 0
-
-pub fn is_within(error: i128, tolerance: Tolerance) -> Bool {
-  claim result == (error <= tolerance and -error <= tolerance)
-
-  -tolerance <= error <= tolerance
 }

@@ -35,8 +35,3 @@ test "going out and back along one run is closed, but isn't a loop" {
   expect is_closed([forward(0), backward(0)], triangle)
   expect not is_loop([forward(0), backward(0)], triangle)
 }
-
-test "an error that equals the tolerance is within it" {
-  expect is_within(30, 30) and is_within(-30, 30) and is_within(0, 0)
-  expect not is_within(31, 30) and not is_within(-31, 30)
-}

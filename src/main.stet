@@ -1,4 +1,4 @@
-// harbor-loops [FILE] [--tolerance MM] [--out FILE]
+// harbor-loops [FILE] [--tolerance MM] [--per-root-km K] [--out FILE]
 //
 // Reads a survey's measurements, draws its loops as SVG, and gives the verdict on standard error.
 import cli
@@ -8,21 +8,36 @@ import system
 import ./findings
 import ./picture
 import ./survey { Survey }
+import ./tolerance { Tolerance }
 import ./wording
 
 // One place makes its `units` whole tenths of a millimeter.
 type Millimeters = Decimal(1)
-type Tolerance = Millimeters where it >= 0, "can't be negative"
+type Allowance = Millimeters where it >= 0, "can't be negative"
+type Rate = Millimeters where 0.1 <= it <= 100, "must be from 0.1 to 100"
+
+const default_tolerance: Allowance = 3.0
 
 // Draws a network of measured height differences as closed loops, in SVG.
 data Options {
-  file: cli.File?,             // CSV with the columns from, to and rise_m (default: standard input)
-  tolerance: Tolerance = 3.0,  // how many millimeters a loop may fail to close by
-  out: cli.File?,              // where to save the picture (default: standard output)
+  file: cli.File?,        // CSV with the columns from, to and rise_m (default: standard input)
+  tolerance: Allowance?,  // how many millimeters a loop may fail to close by (default: 3.0)
+  per_root_km: Rate?,     // allow K mm times the root of its length_km, and at least MM if given
+  out: cli.File?,         // where to save the picture (default: standard output)
 }
 
 Options is cli.Cli {
-  file as "FILE", tolerance as "-t --tolerance MM", out as "-o --out FILE"
+  file as "FILE",
+  tolerance as "-t --tolerance MM",
+  per_root_km as "--per-root-km K",
+  out as "-o --out FILE"
+}
+
+fn tolerance_of(options: Options) -> Tolerance {
+  match options.per_root_km {
+    some(rate) => :per_root_km(rate.units, options.tolerance?.units)
+    none => :flat((options.tolerance else default_tolerance).units)
+  }
 }
 
 table Trouble  | exit_code: u8 {
@@ -40,8 +55,8 @@ fn read_input(file: cli.File?) -> List<u8> {
   }
 }
 
-fn parse_survey(input: [u8]) -> Survey {
-  survey.parse(survey.decode(input)) catch e {
+fn parse_survey(input: [u8], needs_lengths: Bool) -> Survey {
+  survey.parse(survey.decode(input), needs_lengths) catch e {
     message = match e {
       survey.BadLine(bad) => "line {bad.line}: {bad.mistake.message}"
       csv.ParseError(bad) => "{bad}"
@@ -69,8 +84,8 @@ fn save(options: Options, input: [u8], svg: Str) {
 
 fn run(options: Options) {
   input = read_input(options.file)
-  measured = parse_survey(input)
-  found = findings.examine(measured, options.tolerance.units)
+  measured = parse_survey(input, needs_lengths: options.per_root_km is not none)
+  found = findings.examine(measured, tolerance_of(options))
   save(options, input, picture.svg(measured, found)) catch io.Error(e) {
     fail Failure { trouble: :output_lost, message: "{e}" }
   }

@@ -84,6 +84,53 @@ test "the tolerance is in millimeters, to a tenth" with scenarios {
   })
 }
 
+const town = "from,to,rise_m,length_km\nQuay,Church,6.6576,0.9\nChurch,Bridge,-3.8358,0.75\n"
+  + "Quay,Bridge,2.8168,0.6\nQuay,Gauge,-1.6423,0.02\nGauge,Quay,1.6403,0.02\n"
+  + "Gauge,Staff,-0.5000,0.005\n"
+
+test "--per-root-km judges by length, and has a least allowance only if it's given" with scenarios {
+  (options, verdict) = each(
+    ("", "1 of 2 loops is outside ±3.0 mm. 3 measurements are suspect."),
+    ("--per-root-km 4", "1 of 2 loops is outside ±4.0 mm per root km. 2 measurements are suspect."),
+    ("--per-root-km 4 -t 2", "Every loop closes within ±4.0 mm per root km (at least ±2.0 mm)."),
+    (
+      "--per-root-km 100 -t 0",
+      "Every loop closes within ±100.0 mm per root km (at least ±0.0 mm).",
+    ),
+    (
+      "--per-root-km 0.1",
+      "2 of 2 loops are outside ±0.1 mm per root km. No single measurement explains that.",
+    ),
+  )
+
+  with_tool(() => {
+    expect run_command(options, input: town).stderr == "{verdict} Nothing checks 1 dangling run.\n"
+  })
+}
+
+test "--per-root-km is from 0.1 to 100, to a tenth" with scenarios {
+  with_tool(() => {
+    result = run_command(
+      "--per-root-km {each("0", "-4", "0.05", "4.25", "100.1", "wide", "")}",
+      input: town,
+    )
+    expect result.exit_code == 2 and result.stdout == ""
+  })
+}
+
+test "--per-root-km needs one column of good lengths" with scenarios {
+  with_tool(() => {
+    expect run_command("in.csv --per-root-km 4")
+      == refusal(1, "line 1: the header must name the column length_km, which --per-root-km needs")
+    expect run_command("--per-root-km 4", input: "{town}Staff,Quay,2,450\n") == refusal(
+      1,
+      "line 8: length_km must be a number above 0 and at most 50, with at most 3 decimals",
+    )
+    doubled = run_command("--per-root-km 4", input: "length_km,{town}")
+    expect doubled.exit_code == 1 and doubled.stderr.contains("line 1")
+  })
+}
+
 const harbor: [u8] = embed "../examples/harbor.csv"
 
 test "the README's example finds its one bad line" with scenarios {

@@ -2,6 +2,7 @@
 // runs is an Int with a bit for each.
 import random
 import ./survey { Run, Survey }
+import ./tolerance { Tolerance }
 
 // Few marks and small rises make repeats, ties and errors at the tolerance common.
 type Mark = Int where 0 <= it <= 6
@@ -184,11 +185,26 @@ pub fn network_count(survey: Survey) -> Int {
   Set.of(names).size
 }
 
-fn all_pass(runs: [Run], tolerance: Int) -> Bool {
-  short_loops(runs).all(set => error_around(runs, set) is some(error) and error.abs() <= tolerance)
+// Counts up to the root, a tenth of a millimeter at a time.
+pub fn allowance(tolerance: Tolerance, meters: Int) -> Int {
+  match tolerance {
+    :flat(most) => most
+    :per_root_km(rate, least) => {
+      var tenths = 0
+      while (tenths + 1).pow(2) * 1000 <= rate.pow(2) * meters { tenths += 1 }
+      max(tenths, least else 0)
+    }
+  }
 }
 
-pub fn suspects(runs: [Run], tolerance: Int) -> List<Size> {
+fn all_pass(runs: [Run], tolerance: Tolerance) -> Bool {
+  short_loops(runs).all(set => {
+    error_around(runs, set) is some(error)
+      and error.abs() <= allowance(tolerance, length_of(runs, set))
+  })
+}
+
+pub fn suspects(runs: [Run], tolerance: Tolerance) -> List<Size> {
   var found = List<Size>()
   if all_pass(runs, tolerance) { return found }
   for at in 0..runs.size {

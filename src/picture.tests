@@ -4,7 +4,7 @@ import ./viewer
 
 // The page has the heading, the chart and the lists, in that order.
 fn chart_of(measured: Survey) -> Text {
-  page = svg(measured, findings.examine(measured, 3))
+  page = svg(measured, findings.examine(measured, :flat(3)))
   page.split_text("<g transform=").get(2) else panic("there's no chart")
 }
 
@@ -25,7 +25,7 @@ test "every mark, run and loop is drawn as what it is" (sample: model.Sample) {
   expect picture.count("<path class='loop'") == errors.count(error => error.abs() <= 3)
   expect picture.count("<path class='loop failing'") == errors.count(error => error.abs() > 3)
 
-  suspects = model.suspects(measured.runs, 3)
+  suspects = model.suspects(measured.runs, :flat(3))
   all_loops = model.every_loop(measured.runs)
   for at, run in measured.runs {
     element = run_element(picture, run.line)
@@ -36,7 +36,7 @@ test "every mark, run and loop is drawn as what it is" (sample: model.Sample) {
 
 test "a mark's name can't add markup" {
   measured = model.survey_from("<script>,R&D,1.5")
-  picture = svg(measured, findings.examine(measured, 0))
+  picture = svg(measured, findings.examine(measured, :flat(0)))
   expect run_element(picture, 2).starts_with("&lt;script&gt; → R&amp;D, +1.5000 m</title>")
   expect not picture.contains("<script")
 }
@@ -45,7 +45,7 @@ test "each loop is labeled with its error, each mark with its name, and each sus
   sample: model.Sample,
 ) {
   measured = model.survey_of(sample)
-  found = findings.examine(measured, 3)
+  found = findings.examine(measured, :flat(3))
   picture = chart_of(measured)
   for index, closure in found.closures {
     (before, some(after)) = picture.cut_text(">L{index + 1}</text>") else panic("no label")
@@ -59,7 +59,7 @@ test "each loop is labeled with its error, each mark with its name, and each sus
 }
 
 fn expect_nothing_cut_off(measured: Survey) {
-  picture = svg(measured, findings.examine(measured, 3))
+  picture = svg(measured, findings.examine(measured, :flat(3)))
   (page, extents) = (viewer.page(picture), viewer.extents(picture))
   for at, extent in extents {
     expect page.distance_to(extent.low) == 0.0 and page.distance_to(extent.high) == 0.0
@@ -97,7 +97,7 @@ fn add_by_hand(measured: Survey, signed_lines: Str) -> (Int, Text) {
 
 test "the lists have the suspects, loops that add up by hand, and the dangling runs" (seed: u64) {
   measured = model.tangle(seed, 8, 10)
-  found = findings.examine(measured, 3)
+  found = findings.examine(measured, :flat(3))
   text = viewer.listed(svg(measured, found)).join(" ")
   (suspects, some(rest)) = text.cut_text("Loops Each error") else panic("no list of loops")
   (entries, dangling) = rest.cut_text(" Dangling runs ")
@@ -149,7 +149,7 @@ test "arrows and rises stay in order, whichever way the names are written" (seed
     runs: model.survey_from("A,B,1 B,C,0 C,D,0 D,A,0 A,E,-1").runs,
   }
 
-  picture = svg(measured, findings.examine(measured, 3))
+  picture = svg(measured, findings.examine(measured, :flat(3)))
   for line in viewer.listed(picture) + viewer.chart(picture).runs.map(run => run.title) {
     expect viewer.keeps_its_order(line)
   }
@@ -157,7 +157,7 @@ test "arrows and rises stay in order, whichever way the names are written" (seed
 
 test "the style sheet dots dangling runs, colors suspects yellow and failing loops red" {
   measured = model.survey_from("A,B,0")
-  picture = svg(measured, findings.examine(measured, 0))
+  picture = svg(measured, findings.examine(measured, :flat(0)))
   (selector, wanted) = each(
     (".run.dangling", "stroke-dasharray: "),
     (".glow", "stroke: #ffc53d"),

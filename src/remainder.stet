@@ -1,7 +1,8 @@
 // What's left of a survey once one measurement is deleted, with its loops chosen afresh.
 import ./basis
-import ./loops { Loop, Tolerance }
+import ./loops { Loop }
 import ./survey { Survey }
+import ./tolerance { Tolerance, is_within, permits }
 
 // `removed` is a position in the whole survey. The loops' steps are positions in `rest`.
 pub data Remainder { removed: Size, rest: Survey, chosen: List<Loop> }
@@ -15,10 +16,14 @@ pub fn without(survey: Survey, removed: Size) -> Remainder {
   Remainder { removed, rest, chosen: basis.shortest_loops(rest) }
 }
 
-// Whether every remaining loop is within tolerance.
-pub spec fn is_clear(left: Remainder, tolerance: Int) -> Bool {
+// Whether every remaining loop is within its own allowance.
+pub spec fn is_clear(left: Remainder, tolerance: Tolerance) -> Bool {
   every steps in left.chosen {
-    -tolerance <= steps.sum(step => loops.signed_rise(step, left.rest.runs)) <= tolerance
+    permits(
+      tolerance,
+      steps.sum(step => loops.leveled(step, left.rest.runs)),
+      steps.sum(step => loops.signed_rise(step, left.rest.runs)),
+    )
   }
 }
 
@@ -26,7 +31,8 @@ pub fn Remainder.passes(self, tolerance: Tolerance) -> Bool {
   claim result == is_clear(self, tolerance)
 
   for steps in @chosen {
-    if not loops.is_within(loops.misclosure(steps, @rest.runs), tolerance) { return false }
+    allowance = tolerance.allowance(loops.length(steps, @rest.runs))
+    if not is_within(loops.misclosure(steps, @rest.runs), allowance) { return false }
   }
 
   true

@@ -5,8 +5,8 @@ fn square_without(run: Size) -> Remainder {
 }
 
 test "two loops that shared the deleted run become one, with both their errors" {
-  expect square_without(2).passes(40) and not square_without(2).passes(39)
-  expect square_without(0).passes(20) and not square_without(0).passes(19)
+  expect square_without(2).passes(:flat(40)) and not square_without(2).passes(:flat(39))
+  expect square_without(0).passes(:flat(20)) and not square_without(0).passes(:flat(19))
 }
 
 test "the runs that are avoided are numbered as in the whole survey" {

@@ -3,7 +3,7 @@ import ./model
 // The words of the lists, with a bar after each line.
 fn listed(rows: Str) -> Text {
   measured = model.survey_from(rows)
-  elements = lists(measured, findings.examine(measured, 30), 800.0).elements
+  elements = lists(measured, findings.examine(measured, :flat(30)), 800.0).elements
   lines = elements.map(element => "{element.text().cut_text("</text>").0.cut_last('>').1 else ""}|")
   lines.join("")
 }
@@ -28,19 +28,20 @@ test "dangling runs are listed, and empty lists are left out" {
 test "a long route is wrapped" {
   rows = List.filled_by(60, at => "M{at},M{(at + 1) % 60},0")
   measured = model.survey_from(rows.join(" "))
-  expect lists(measured, findings.examine(measured, 0), 800.0).bounds().size().x <= list_width
+  expect lists(measured, findings.examine(measured, :flat(0)), 800.0).bounds().size().x
+    <= list_width
 }
 
 test "a long list goes on in more columns" {
   measured = model.survey_from("A,B,0 ".repeat(40))
-  size = lists(measured, findings.examine(measured, 0), 800.0).bounds().size()
+  size = lists(measured, findings.examine(measured, :flat(0)), 800.0).bounds().size()
   expect size.x > list_width and size.y < 900.0
 }
 
 test "a group of suspects stays in one column, however long" {
   rows = List.filled_by(90, at => "M{at},M{(at + 1) % 90},1")
   measured = model.survey_from(rows.join(" "))
-  elements = lists(measured, findings.examine(measured, 0), 800.0).elements
+  elements = lists(measured, findings.examine(measured, :flat(0)), 800.0).elements
   expect elements.count(element => element.text().contains(">line ")) == 90
   expect elements.all(element => {
     not element.text().contains(">line ") or element.text().contains("x='40.0'")

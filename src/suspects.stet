@@ -1,7 +1,7 @@
 // Narrows down which measurement is the bad one.
-import ./loops { Tolerance }
 import ./remainder { is_clear, is_free_of, without }
 import ./survey { Survey }
+import ./tolerance { Tolerance }
 
 // Runs that are on exactly the same loops, so that no loop can tell them apart.
 pub type Group = List<Size>

@@ -2,7 +2,9 @@ import random
 import ./findings
 import ./model
 
-fn suspects_of(rows: Str) -> List<Group> { findings.examine(model.survey_from(rows), 30).suspects }
+fn suspects_of(rows: Str) -> List<Group> {
+  findings.examine(model.survey_from(rows), :flat(30)).suspects
+}
 
 test "a bad run between two loops is singled out" {
   expect suspects_of("A,B,0 B,C,0 C,D,0 D,A,0 A,C,0.02") == [[4]]
@@ -50,7 +52,7 @@ test "the suspects are the lines whose deletion clears the survey" (
   sample: model.Sample,
   tolerance: SmallTolerance,
 ) {
-  expect_model_suspects(model.survey_of(sample), tolerance)
+  expect_model_suspects(model.survey_of(sample), :flat(tolerance))
 }
 
 // Generated samples are often too small to have loops that share runs.
@@ -63,12 +65,34 @@ test "the same holds for crowded surveys with a planted blunder" {
 
     var survey = model.survey_of(sample)
     survey.runs[rng.below(10)].rise += rng.below(9)
-    expect_model_suspects(survey, 3)
+    expect_model_suspects(survey, :flat(3))
   }
 }
 
-fn findings_of(rows: [Text], tolerance: Tolerance) -> findings.Findings {
-  findings.examine(model.survey_from(rows.join(" ")), tolerance)
+test "the same holds when each loop has its own allowance" {
+  var rng = random.new(2), with_suspects = 0
+  for seed in 0..300 {
+    survey = model.with_lengths(model.tangle(u64(seed), 6, 9), u64(seed))
+    tolerance =
+      Tolerance.per_root_km([1, 3, 6, 40][rng.below(4)], if seed % 3 == 0 { 2 } else { none })
+    expect_model_suspects(survey, tolerance)
+    with_suspects += Int(not findings.examine(survey, tolerance).suspects.is_empty())
+  }
+
+  expect with_suspects > 50
+}
+
+test "two loops that merge have the allowance of their new length" {
+  suspects_at = ["0.0060", "0.0061"].map(rise => {
+    rows = "A,B,0,0.01 B,C,0,0.5 C,A,0,0.5 B,D,0,0.625 D,A,{rise},0.625"
+    findings.examine(model.leveled_from(rows), :per_root_km(40, none)).suspects
+  })
+
+  expect suspects_at[0] == [[0], [3, 4]] and suspects_at[1] == [[3, 4]]
+}
+
+fn findings_of(rows: [Text], tolerance: Size) -> findings.Findings {
+  findings.examine(model.survey_from(rows.join(" ")), :flat(tolerance))
 }
 
 fn worst_error(rows: [Text]) -> Int {
@@ -118,4 +142,20 @@ test "the same holds for a mesh in no order, where many loops are equally short"
   rows.push("0-0,4-4,0.0015")
   rng.shuffle(edit rows)
   _ = expect_suspects_as_by_rerun(rows)
+}
+
+fn examine_leveled(rows: [Text], tolerance: Tolerance) -> findings.Findings {
+  findings.examine(model.leveled_from(rows.join(" ")), tolerance)
+}
+
+test "with lengths too, the suspects are the lines whose deletion passes a rerun" (seed: u64) {
+  var rng = random.new(seed)
+  rows = model.traverse_rows(seed, 10, 16)
+    .map(row => "{row},{["0.02", "0.3", "0.32", "2"][rng.below(4)]}")
+  tolerance = Tolerance.per_root_km(2 + rng.below(5), if rng.below(2) == 0 { 3 } else { none })
+  found = examine_leveled(rows, tolerance)
+  for at in 0..rows.size {
+    clears = examine_leveled(rows[..at] + rows[at + 1..], tolerance).failing_count() == 0
+    expect found.suspects.count(group => group.has(at)) == Int(found.failing_count() > 0 and clears)
+  }
 }

@@ -2,6 +2,7 @@
 import ./findings { Findings }
 import ./loops { Step }
 import ./survey { Run, Survey }
+import ./tolerance { Tolerance }
 
 // An error in tenths of a millimeter, as in "+4.0 mm".
 pub fn signed_millimeters(tenths: i128) -> Text { "{sign(tenths)}{unsigned(tenths, 1)} mm" }
@@ -67,12 +68,23 @@ pub fn verdict(findings: Findings) -> Text {
 
 fn about_loops(findings: Findings) -> Text? {
   if findings.closures.is_empty() { return "There are no loops." }
-  tolerance = "±{unsigned(findings.tolerance, 1)} mm"
+  limit = about_tolerance(findings.tolerance)
   failing = findings.failing_count()
-  if failing == 0 { return "Every loop closes within {tolerance}." }
+  if failing == 0 { return "Every loop closes within {limit}." }
   all = findings.closures.size.with_noun("loop", "loops")
-  "{failing.with_commas()} of {all} {if failing == 1 { "is" } else { "are" }} outside {tolerance}."
+  "{failing.with_commas()} of {all} {if failing == 1 { "is" } else { "are" }} outside {limit}."
 }
+
+fn about_tolerance(tolerance: Tolerance) -> Text {
+  match tolerance {
+    :flat(most) => either_way(most)
+    :per_root_km(rate, none) => "{either_way(rate)} per root km"
+    :per_root_km(rate, some(least)) =>
+      "{either_way(rate)} per root km (at least {either_way(least)})"
+  }
+}
+
+fn either_way(tenths: Int) -> Text { "±{unsigned(tenths, 1)} mm" }
 
 fn about_suspects(findings: Findings) -> Text? {
   if findings.failing_count() == 0 { return none }

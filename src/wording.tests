@@ -12,7 +12,9 @@ test "a figure reads back as the number that it shows" (tenths: Int) {
   expect survey.Meters.read(figure)?.units == tenths
 }
 
-fn verdict_on(rows: Str) -> Text { verdict(findings.examine(model.survey_from(rows), 30)) }
+fn verdict_on(rows: Str) -> Text {
+  verdict(findings.examine(model.survey_from(rows), :flat(30)))
+}
 
 test "the verdict covers the loops, the suspects and the dangling runs" {
   expect verdict_on("A,B,0") == "There are no loops. Nothing checks 1 dangling run."
@@ -25,7 +27,7 @@ test "the verdict covers the loops, the suspects and the dangling runs" {
 
 test "the counts are shown as the spec's formula" {
   measured = model.survey_from("A,B,0 A,B,0 C,D,0")
-  expect counts(measured, findings.examine(measured, 0))
+  expect counts(measured, findings.examine(measured, :flat(0)))
     == "3 measurements − 4 marks + 2 networks = 1 loop"
 }
 
