@@ -84,8 +84,9 @@ fn save(options: Options, input: [u8], svg: Str) {
 
 fn run(options: Options) {
   input = read_input(options.file)
-  measured = parse_survey(input, needs_lengths: options.per_root_km is not none)
-  found = findings.examine(measured, tolerance_of(options))
+  tolerance = tolerance_of(options)
+  measured = parse_survey(input, tolerance.needs_lengths())
+  found = findings.examine(measured, tolerance)
   save(options, input, picture.svg(measured, found)) catch io.Error(e) {
     fail Failure { trouble: :output_lost, message: "{e}" }
   }

@@ -5,7 +5,7 @@ import unicode/wrapping
 import ./annotations
 import ./chart
 import ./drawing { Drawing, px }
-import ./findings { Closure, Findings }
+import ./findings { Findings }
 import ./geometry { Arc, Point, Rect }
 import ./labels
 import ./survey { Survey }
@@ -77,7 +77,7 @@ pub fn lists(survey: Survey, findings: Findings, height: F64) -> Drawing {
       "Loops",
       "Each error is the sum of the lines shown. A minus marks a run walked backward.",
     )
-    for index, closure in findings.closures { column.closure(survey, index, closure) }
+    for index in 0..findings.closures.size { column.closure(survey, findings, index) }
   }
 
   if findings.dangling_count() > 0 {
@@ -130,7 +130,8 @@ fn Column.suspects(edit self, survey: Survey, at: Size, group: [Size]) {
   @y += 10.0
 }
 
-fn Column.closure(edit self, survey: Survey, index: Size, closure: Closure) {
+fn Column.closure(edit self, survey: Survey, findings: Findings, index: Size) {
+  closure = findings.closures[index]
   @begin_entry()
   error = wording.signed_millimeters(closure.error)
   style = if closure.passes { Style.strong } else { Style.alarm }
@@ -138,6 +139,10 @@ fn Column.closure(edit self, survey: Survey, index: Size, closure: Closure) {
   write(edit @page, vec2(@x, @y), style, name)
   left = max(indent, 6.0 + width_of(name, style))
   @paragraph(left, style, if closure.passes { error } else { "{error}, out of tolerance" })
+  if findings.tolerance.needs_lengths() {
+    @paragraph(left, :plain, wording.length_and_allowance(closure))
+  }
+
   @paragraph(left, :plain, wording.route(survey, closure.steps))
   @paragraph(left, :faint, wording.signed_lines(survey, closure.steps))
   @y += 8.0

@@ -1,9 +1,11 @@
 import ./model
+import ./tolerance { Tolerance }
 
 // The words of the lists, with a bar after each line.
-fn listed(rows: Str) -> Text {
-  measured = model.survey_from(rows)
-  elements = lists(measured, findings.examine(measured, :flat(30)), 800.0).elements
+fn listed(rows: Str) -> Text { listed_for(model.survey_from(rows), :flat(30)) }
+
+fn listed_for(measured: Survey, tolerance: Tolerance) -> Text {
+  elements = lists(measured, findings.examine(measured, tolerance), 800.0).elements
   lines = elements.map(element => "{element.text().cut_text("</text>").0.cut_last('>').1 else ""}|")
   lines.join("")
 }
@@ -18,6 +20,14 @@ test "suspects that can't be told apart are listed under one name" {
 test "a loop's entry has what's needed to add it up by hand" {
   expect listed("A,B,1 B,C,0.5 A,C,1.496")
     .ends_with("|L1|+4.0 mm, out of tolerance|A → B → C → A|lines +2 +3 −4|")
+}
+
+test "when loops are judged by length, each entry has its length and allowance" {
+  measured = model.leveled_from("A,B,1,0.9 B,C,0.5,0.75 A,C,1.495,0.6 A,G,1,0.02 G,A,-1.002,0.02")
+  expect listed_for(measured, :per_root_km(40, none)).ends_with(
+    "|L1|+5.0 mm|2.250 km, allowed ±6.0 mm|A → B → C → A|lines +2 +3 −4"
+      + "|L2|−2.0 mm, out of tolerance|0.040 km, allowed ±0.8 mm|A → G → A|lines +5 +6|"
+  )
 }
 
 test "dangling runs are listed, and empty lists are left out" {

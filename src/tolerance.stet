@@ -8,6 +8,8 @@ pub type Rate = Int where 1 <= it <= 1000
 
 pub type Tolerance = flat(Allowance) | per_root_km(rate: Rate, least: Allowance?)
 
+pub fn Tolerance.needs_lengths(self) -> Bool { self is :per_root_km(_, _) }
+
 // Whether a loop of `length` meters may have this error. Both sides of
 // |error| <= rate * sqrt(length / 1000) are squared, so that there's no root to round.
 pub spec fn permits(tolerance: Tolerance, length: Int, error: Int) -> Bool {

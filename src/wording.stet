@@ -1,5 +1,5 @@
 // The findings in words and figures.
-import ./findings { Findings }
+import ./findings { Closure, Findings }
 import ./loops { Step }
 import ./survey { Run, Survey }
 import ./tolerance { Tolerance }
@@ -9,6 +9,11 @@ pub fn signed_millimeters(tenths: i128) -> Text { "{sign(tenths)}{unsigned(tenth
 
 // A rise in tenths of a millimeter, as in "+1.2045 m".
 pub fn signed_meters(tenths: i128) -> Text { "{sign(tenths)}{unsigned(tenths, 4)} m" }
+
+// As in "2.250 km, allowed ±6.0 mm".
+pub fn length_and_allowance(closure: Closure) -> Text {
+  "{unsigned(closure.length, 3)} km, allowed {either_way(closure.allowance)}"
+}
 
 // A true minus sign, since a hyphen is easy to miss in small print.
 fn sign(value: i128) -> Str {
