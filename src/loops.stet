@@ -17,6 +17,11 @@ pub fn Step.reversed(self) -> Step { Step { run: @run, is_forward: not @is_forwa
 
 pub fn walked_back(steps: [Step]) -> List<Step> { steps.reversed().map(step => step.reversed()) }
 
+// The marks that a walk passes, from its start to its end.
+pub fn marks_along(steps: [Step], runs: [Run]) -> List<Size> {
+  [steps[0].start(runs)] + steps.map(step => step.end(runs))
+}
+
 // For each mark, the steps that leave it.
 pub fn exits(survey: Survey) -> List<List<Step>> {
   var by_mark = List.filled(survey.marks.size, List<Step>())

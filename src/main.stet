@@ -1,12 +1,14 @@
-// harbor-loops [FILE] [--tolerance MM] [--per-root-km K] [--out FILE]
+// harbor-loops [FILE] [--tolerance MM] [--per-root-km K] [--sheet] [--out FILE]
 //
-// Reads a survey's measurements, draws its loops as SVG, and gives the verdict on standard error.
+// Reads a survey's measurements, draws its loops as SVG or lists them as CSV, and gives the verdict
+// on standard error.
 import cli
 import csv
 import io
 import system
-import ./findings
+import ./findings { Findings }
 import ./picture
+import ./sheet
 import ./survey { Survey }
 import ./tolerance { Tolerance }
 import ./wording
@@ -23,6 +25,7 @@ data Options {
   file: cli.File?,        // CSV with the columns from, to and rise_m (default: standard input)
   tolerance: Allowance?,  // how many millimeters a loop may fail to close by (default: 3.0)
   per_root_km: Rate?,     // allow K mm times the root of its length_km, and at least MM if given
+  sheet: Bool,            // print a closure sheet as CSV, and draw the picture only for --out
   out: cli.File?,         // where to save the picture (default: standard output)
 }
 
@@ -82,12 +85,21 @@ fn save(options: Options, input: [u8], svg: Str) {
   io.save_or_print(options.out?.path(), add => add(svg))
 }
 
+// The sheet is last, so that a command that fails prints none.
+fn write(options: Options, input: [u8], measured: Survey, found: Findings) {
+  if options.out is not none or not options.sheet {
+    save(options, input, picture.svg(measured, found))
+  }
+
+  if options.sheet { io.with_stdout(add => add(sheet.csv(measured, found))) }
+}
+
 fn run(options: Options) {
   input = read_input(options.file)
   tolerance = tolerance_of(options)
   measured = parse_survey(input, tolerance.needs_lengths())
   found = findings.examine(measured, tolerance)
-  save(options, input, picture.svg(measured, found)) catch io.Error(e) {
+  write(options, input, measured, found) catch io.Error(e) {
     fail Failure { trouble: :output_lost, message: "{e}" }
   }
 

@@ -131,6 +131,153 @@ test "--per-root-km needs one column of good lengths" with scenarios {
   })
 }
 
+const sheet_header = "item,status,error_mm,allowed_mm,length_km,lines,route\n"
+
+test "--sheet prints the closures in place of the picture" with scenarios {
+  rows = """
+    L1,ok,5.0,6.0,2.250,2 3 -4,Quay > Church > Bridge > Quay
+    L2,out,-2.0,0.8,0.040,5 6,Quay > Gauge > Quay
+    S1,suspect,,,0.020,5,Quay > Gauge
+    S1,suspect,,,0.020,6,Gauge > Quay
+    ,dangling,,,0.005,7,Gauge > Staff
+
+    """
+
+  with_tool(() => {
+    expect run_command("--per-root-km 4 --sheet", input: town) == CommandResult {
+      stdout: sheet_header + rows,
+      stderr: run_command("--per-root-km 4", input: town).stderr,
+    }
+  })
+}
+
+test "--sheet with --out saves the picture too" with scenarios {
+  rows = """
+    L1,ok,5.0,6.0,2.250,2 3 -4,Quay > Church > Bridge > Quay
+    L2,ok,-2.0,2.0,0.040,5 6,Quay > Gauge > Quay
+    ,dangling,,,0.005,7,Gauge > Staff
+
+    """
+
+  with_tool(() => {
+    scenarios.write_file("town.csv", town)
+    drawn = run_command("town.csv --per-root-km 4 --tolerance 2")
+    expect run_command("town.csv --per-root-km 4 --tolerance 2 --sheet --out town.svg")
+      == CommandResult { stdout: sheet_header + rows, stderr: drawn.stderr }
+    expect read_file("town.svg") == drawn.stdout
+  })
+}
+
+test "a command that fails prints no sheet" with scenarios {
+  (options, input, exit_code, reason) = each(
+    (
+      "--per-root-km 4",
+      "from,to,rise_m,length_km\nA,B,1.0000,0.45\nB,A,-1.0200,450\n",
+      1,
+      "line 3",
+    ),
+    ("--per-root-km 4", triangle, 1, "length_km"),
+    ("-o in.csv", triangle, 2, "overwrite"),
+    ("-o no/out.svg", triangle, 3, "no/out.svg"),
+  )
+
+  with_tool(() => {
+    result = run_command("--sheet {options}", input: input)
+    expect result.exit_code == exit_code and result.stdout == "" and result.stderr.contains(reason)
+  })
+}
+
+fn expect_sheet(options: Str, measurements: Str, rows: Str) {
+  with_tool(() => {
+    result = run_command("--sheet {options}", input: "from,to,rise_m,length_km\n{measurements}")
+    expect result.exit_code == 0 and result.stdout == sheet_header + rows
+  })
+}
+
+test "an error that equals an exact root passes, and a meter less fails it" with scenarios {
+  measurements = """
+    A,B,1.0021,0.245
+    B,A,-1.0000,0.245
+    C,D,1.0000,0.245
+    C,D,1.0021,0.244
+
+    """
+
+  rows = """
+    L1,ok,2.1,2.1,0.490,2 3,A > B > A
+    L2,out,-2.1,2.0,0.489,4 -5,C > D > C
+    S1,suspect,,,0.245,4,C > D
+    S1,suspect,,,0.244,5,C > D
+
+    """
+
+  expect_sheet("--per-root-km 3", measurements, rows)
+}
+
+test "a suspect's two loops merge into one with a larger allowance" with scenarios {
+  measurements = """
+    A,B,1.0200,0.1
+    B,C,0.5000,0.5
+    C,A,-1.5000,0.5
+    B,D,-0.3000,0.6
+    D,A,-0.6941,0.6
+
+    """
+
+  rows = """
+    L1,out,20.0,4.1,1.100,2 3 4,A > B > C > A
+    L2,out,25.9,4.5,1.300,2 5 6,A > B > D > A
+    S1,suspect,,,0.100,2,A > B
+
+    """
+
+  expect_sheet("--per-root-km 4", measurements, rows)
+}
+
+test "the loops are the shortest by distance, and not by runs" with scenarios {
+  measurements = """
+    A,C,1.0000,3
+    A,B,0.4000,0.1
+    B,C,0.6000,0.1
+    C,D,-0.7000,0.1
+    D,A,-0.2940,0.1
+
+    """
+
+  rows = """
+    L1,out,6.0,2.5,0.400,3 4 5 6,A > B > C > D > A
+    L2,ok,0.0,7.1,3.200,2 -4 -3,A > C > B > A
+    S1,suspect,,,0.100,3,A > B
+    S1,suspect,,,0.100,4,B > C
+    S2,suspect,,,0.100,5,C > D
+    S2,suspect,,,0.100,6,D > A
+
+    """
+
+  expect_sheet("--per-root-km 4", measurements, rows)
+}
+
+test "without --per-root-km, the lengths are neither read nor shown" with scenarios {
+  measurements = """
+    Staff,BM A,2.1435,
+    BM A,Staff,-2.1434,about 30 m
+    BM A,"Quay, North",1.3525,0.2
+    "Quay, North",BM A,-1.3523,0.2
+    BM A,Sensor,-2.2068,0
+    Sensor,BM A,2.2068,0
+
+    """
+
+  rows = """
+    L1,ok,0.1,3.0,,2 3,Staff > BM A > Staff
+    L2,ok,0.2,3.0,,4 5,"BM A > Quay, North > BM A"
+    L3,ok,0.0,3.0,,6 7,BM A > Sensor > BM A
+
+    """
+
+  expect_sheet("", measurements, rows)
+}
+
 const harbor: [u8] = embed "../examples/harbor.csv"
 
 test "the README's example finds its one bad line" with scenarios {

@@ -20,7 +20,8 @@ fn sign(value: i128) -> Str {
   if value > 0 { "+" } else if value < 0 { "−" } else { "" }
 }
 
-fn unsigned(value: i128, places: Int) -> Text {
+// The size of a whole number of units, written with this many decimals.
+pub fn unsigned(value: i128, places: Int) -> Text {
   digits = value.abs().text().pad_start(places + 1, '0')
   "{digits[..digits.size - places]}.{digits[digits.size - places..]}"
 }
@@ -49,8 +50,7 @@ fn is_right_to_left(c: Char) -> Bool {
 
 // The marks that a loop passes, in the direction in which its error is added up.
 pub fn route(survey: Survey, steps: [Step]) -> Text {
-  marks = [steps[0].start(survey.runs)] + steps.map(step => step.end(survey.runs))
-  marks.map(mark => inline_name(survey, mark)).join(" → ")
+  loops.marks_along(steps, survey.runs).map(mark => inline_name(survey, mark)).join(" → ")
 }
 
 // The file's lines that make up a loop, each with the sign that it has in the sum.

@@ -25,5 +25,12 @@ done
 # An output that isn't a file is only written to.
 "$PROGRAM" -o /dev/stdout < in.csv 2> err | cmp - printed.svg
 
+# A sheet that can't be written is reported, like a picture.
+if [ -w /dev/full ]; then
+  code=0
+  "$PROGRAM" in.csv --sheet > /dev/full 2> err || code=$?
+  [ "$code" -eq 3 ]
+fi
+
 "$PROGRAM" --help > out
 grep -q usage out

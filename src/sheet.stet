@@ -1,0 +1,65 @@
+// The closure sheet: the findings as CSV, with a row for each loop, suspect and dangling run.
+import ./findings { Findings }
+import ./loops
+import ./survey { Run, Survey }
+import ./wording
+
+const header = "item,status,error_mm,allowed_mm,length_km,lines,route\n"
+
+pub fn csv(survey: Survey, findings: Findings) -> Text {
+  var sheet: Text = header
+  for index in 0..findings.closures.size { sheet.add(loop_row(survey, findings, index)) }
+  for at, group in findings.suspects {
+    for run in group {
+      sheet.add(run_row(survey, findings, wording.group_name(at), "suspect", survey.runs[run]))
+    }
+  }
+
+  for index, run in survey.runs {
+    if findings.is_dangling(index) { sheet.add(run_row(survey, findings, "", "dangling", run)) }
+  }
+
+  sheet
+}
+
+fn loop_row(survey: Survey, findings: Findings, index: Size) -> Text {
+  closure = findings.closures[index]
+  lines = closure.steps.map(
+    step => "{if step.is_forward { "" } else { "-" }}{survey.runs[step.run].line}"
+  )
+  row([
+    wording.loop_name(index),
+    if closure.passes { "ok" } else { "out" },
+    millimeters(closure.error),
+    millimeters(closure.allowance),
+    kilometers(findings, closure.length),
+    lines.join(" "),
+    route(survey, loops.marks_along(closure.steps, survey.runs)),
+  ])
+}
+
+fn run_row(survey: Survey, findings: Findings, item: Str, status: Str, run: Run) -> Text {
+  length = kilometers(findings, run.length)
+  row([item, status, "", "", length, "{run.line}", route(survey, [run.from, run.to])])
+}
+
+fn millimeters(tenths: i128) -> Text {
+  "{if tenths < 0 { "-" } else { "" }}{wording.unsigned(tenths, 1)}"
+}
+
+fn kilometers(findings: Findings, meters: Int) -> Text {
+  if findings.tolerance.needs_lengths() { wording.unsigned(meters, 3) } else { "" }
+}
+
+fn route(survey: Survey, marks: [Size]) -> Text {
+  marks.map(mark => survey.marks[mark]).join(" > ")
+}
+
+// No name has a line break. csv's own writer would also quote a name that begins with U+FEFF.
+fn row(cells: [Text]) -> Text {
+  written = cells.map(cell => {
+    if cell.has(',') or cell.has('"') { "\"{cell.replace("\"", "\"\"")}\"" } else { cell }
+  })
+
+  "{written.join(",")}\n"
+}
