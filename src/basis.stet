@@ -37,21 +37,31 @@ fn search(survey: Survey) -> List<Choice> {
   total_length = survey.runs.sum(run => weight(run))
   var chosen = List<Choice>(), span = Span.new(survey), shortest = Paths.new(survey), max_length = 2
 
+  // A run with a bypass is on no shortest path, so its only loop is with that. Taking those first
+  // saves searching as far as a long line reaches, across all the short ones around it.
+  for run in copy span.open_runs {
+    if shortest.bypass(run) is some(steps) { choose(edit chosen, edit span, steps) }
+  }
+
   // Most loops are short, and a search that stays near its root finds them cheaply.
   while not span.open_runs.is_empty() {
     if max_length > 2 * total_length { panic("no loop is longer than all of the runs") }
     var found = candidates(survey.runs, edit shortest, span, max_length)
     found.sort_with((a, b) => a.rank < b.rank)
-    for candidate in found {
-      runs = span.add(candidate.steps) else continue
-      witness = Witness { turn: chosen.size, runs }
-      chosen.push(Choice { steps: from_earliest_run(candidate.steps), witness })
-    }
-
+    for candidate in found { choose(edit chosen, edit span, candidate.steps) }
     max_length *= 2
   }
 
   chosen.sorted_by(choice => (-choice.steps.size, choice.steps.map(step => step.run).sorted()))
+}
+
+// Adds the loop, unless it can be made from those that are chosen.
+fn choose(edit chosen: List<Choice>, edit span: Span, steps: [Step]) {
+  runs = span.add(steps) else return
+  chosen.push(Choice {
+    steps: from_earliest_run(steps),
+    witness: Witness { turn: chosen.size, runs },
+  })
 }
 
 data Candidate { steps: Loop, rank: (Int, Size, List<Size>) }

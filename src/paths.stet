@@ -28,14 +28,16 @@ pub fn Paths.new(survey: Survey) -> Paths {
   }
 }
 
-// Searches afresh, as far as `max_length` from the root and never through `avoided`.
-pub fn Paths.search(edit self, root: Size, max_length: Int, avoided: BitSet) {
+// Searches afresh, as far as `max_length` from the root and never through `avoided`. With a `goal`,
+// it stops there, and only the path to that is sure to be the shortest.
+pub fn Paths.search(edit self, root: Size, max_length: Int, avoided: BitSet, goal: Size? = none) {
   for mark in @reached { @routes[mark] = none }
   @reached = [root]
   @routes[root] = Route { length: 0, size: 0, branch: root, last_step: none }
   var waiting = Heap<(Int, Size)>()
   waiting.push((0, root), (a, b) => a.0 < b.0)
   while waiting.pop((a, b) => a.0 < b.0) is some((distance, mark)) {
+    if mark == goal { return }
     so_far = @routes[mark] else panic("a waiting mark has a route")
     if so_far.length < distance { continue }
     for step in @exits[mark] {
@@ -50,6 +52,13 @@ pub fn Paths.search(edit self, root: Size, max_length: Int, avoided: BitSet) {
       @routes[end] = route
     }
   }
+}
+
+// If there's a shorter way between a run's marks, returns the loop that the two make.
+pub fn Paths.bypass(edit self, run: Size) -> Loop? {
+  ends = @runs[run]
+  @search(ends.from, weight(ends), BitSet.new(), ends.to)
+  @close_loop(Step { run, is_forward: true }, 2 * weight(ends))
 }
 
 // Compares two paths to one mark. A tie is followed back to where they part.

@@ -42,7 +42,12 @@ pub fn Span.add(edit self, steps: [Step]) -> List<Size>? {
   residue = @residue(steps)
   pivot = try residue.last()
   witness = @open_runs.filter(run => @residues[run].has(pivot))
-  for run in witness { @residues[run].toggle_all(residue) }
-  @open_runs.retain(run => not @residues[run].is_empty())
+  for run in witness {
+    @residues[run].toggle_all(residue)
+    if @residues[run].is_empty() {
+      _ = @open_runs.remove(@open_runs.find(run) else panic("a witness's runs are open"))
+    }
+  }
+
   witness
 }
