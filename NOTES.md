@@ -46,6 +46,8 @@
   is refused, since that's what two ditto marks make of the measurements between them.
 - In the picture, routes and measurements read from left to right, even if their names are written
   right to left. The sheet adds nothing to a name.
+- With `--per-root-km`, a long loop can go around others. If a run is on more than two loops, not
+  counting repeats, the marks are placed as without the option, and the chosen loops shaded on them.
 - Loops that hang from one mark are drawn side by side, where there's room.
 - A name is nearer to its own mark than to any other, or else has a leader to it. A badge is on its
   run, and has a leader only if the run has no room. No name, error or badge covers another, a mark

@@ -3,13 +3,16 @@ import vectors { vec2 }
 import ./loops { Step }
 import ./model
 import ./picture
+import ./tolerance { Tolerance }
 import ./viewer { Chart, DrawnRun, Region, Spot, approach, distance, end_of, slack }
 
 // A survey, with what was found in it and what its picture shows.
 data Scene { measured: Survey, found: Findings, seen: Chart }
 
-fn scene_of(measured: Survey, tolerance: Size) -> Scene {
-  found = findings.examine(measured, :flat(tolerance))
+fn scene_of(measured: Survey, tolerance: Size) -> Scene { judged_scene(measured, :flat(tolerance)) }
+
+fn judged_scene(measured: Survey, tolerance: Tolerance) -> Scene {
+  found = findings.examine(measured, tolerance)
   Scene { measured, found, seen: viewer.chart(picture.svg(measured, found)) }
 }
 
@@ -204,6 +207,14 @@ test "everything is in its place in a tangled survey" (seed: u64) {
   set_time_limit(300s)
   for (mark_count, run_count) in [(4, 7), (7, 11), (12, 20)] {
     scene_of(model.tangle(seed, mark_count, run_count), 3).expect_all_in_place()
+  }
+}
+
+test "everything is in its place when the loops are chosen by length" (seed: u64) {
+  set_time_limit(300s)
+  for (mark_count, run_count) in [(4, 7), (9, 15)] {
+    measured = model.with_lengths(model.tangle(seed, mark_count, run_count), seed)
+    judged_scene(measured, :per_root_km(2, 2)).expect_all_in_place()
   }
 }
 

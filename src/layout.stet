@@ -5,7 +5,7 @@ import ./findings { Findings }
 import ./geometry { Arc, Point, Rect }
 import ./loops { Step }
 import ./sketch { Sketch }
-import ./survey { Survey }
+import ./survey { Run, Survey }
 
 // The room around each network for its labels.
 const network_margin = 50.0
@@ -13,9 +13,25 @@ const network_margin = 50.0
 // A point for each mark, and an arc for each run, from its `from` mark to its `to` mark.
 pub data Layout { marks: List<Point>, arcs: List<Arc> }
 
+// The shortest loops by distance often go around several others. Attaching those as arcs would
+// tangle the chart, so it's then built from the loops with the fewest runs.
+pub fn arrange(survey: Survey, found: Findings) -> Layout {
+  if not found.tolerance.needs_lengths() or can_lie_side_by_side(found) {
+    return best_attempt(survey, found)
+  }
+
+  bare = Survey { ..survey, runs: survey.runs.map(run => Run { ..run, rise: 0, length: 0 }) }
+  best_attempt(bare, findings.examine(bare, :flat(0)))
+}
+
+// A run has only two sides. A repeated measurement fits anywhere.
+fn can_lie_side_by_side(findings: Findings) -> Bool {
+  findings.loops_of_run.all(on => on.count(index => findings.closures[index].steps.size > 2) <= 2)
+}
+
 // An early arc can crowd a later one, so this keeps the best of several attempts. A large survey
 // gets fewer, to save time.
-pub fn arrange(survey: Survey, findings: Findings) -> Layout {
+fn best_attempt(survey: Survey, findings: Findings) -> Layout {
   count = (2000 / (survey.runs.size + 1)).clamp(1, 24)
   attempts = List.filled_by(count, seed => attempt(survey, findings, u64(seed)))
   best = attempts.min_by(each => each.cost) else panic("there was an attempt")

@@ -68,6 +68,26 @@ test "a mesh of squares or of triangles has no crossings" {
   expect crossings(layout_of(model.survey_from(rows.join(" ")))) == 0
 }
 
+test "a mesh of mixed lengths has no crossings either" {
+  var rows = List<Text>()
+  for x in 0..5 {
+    for y in 0..4 {
+      rows.extend(["{x}-{y},{x}-{y + 1},0", "{y}-{x},{y + 1}-{x},0"])
+    }
+  }
+
+  measured = model.with_lengths(model.survey_from(rows.join(" ")), u64(each(0..6)))
+  expect crossings(arrange(measured, findings.examine(measured, :per_root_km(40, none)))) == 0
+}
+
+test "the largest loop by length is a circle too, with a long line as an arc beside it" {
+  measured = model.leveled_from("A,C,0,3 A,B,0,0.1 B,C,0,0.1 C,D,0,0.1 D,E,0,0.1 E,A,0,0.1")
+  layout = arrange(measured, findings.examine(measured, :per_root_km(40, none)))
+  sides = layout.arcs[1..].map(arc => distance(arc.from, arc.to))
+  expect sides.all(side => side.is_near(sides[0], 1e-6))
+  expect not geometry.encloses(geometry.outline(layout.arcs[1..]), layout.arcs[0].at(0.5))
+}
+
 test "repeats, spurs, linked loops and separate networks have no crossings" {
   rows = each(
     "A,B,0 B,A,0 B,C,0 C,B,0 C,A,0 A,C,0",
