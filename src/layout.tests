@@ -100,6 +100,43 @@ test "repeats, spurs, linked loops and separate networks have no crossings" {
   expect crossings(layout_of(model.survey_from(rows))) == 0
 }
 
+// No runs cross, and no loop goes around a mark.
+fn expect_side_by_side(measured: Survey) {
+  found = findings.examine(measured, :flat(30))
+  layout = arrange(measured, found)
+  expect crossings(layout) == 0
+  for closure in found.closures {
+    own = loops.marks_along(closure.steps, measured.runs)
+    outline = geometry.outline(layout.arcs_along(closure.steps))
+    for mark, point in layout.marks {
+      expect own.has(mark) or not geometry.encloses(outline, point)
+    }
+  }
+}
+
+test "a tide station's three ties are drawn side by side" {
+  rows = "Staff,BM,2.1435 BM,Staff,-2.1434 BM,Quay,1.3525 Quay,BM,-1.3523 BM,Sensor,-2.2068 "
+    + "Sensor,BM,2.2068"
+  expect_side_by_side(model.survey_from(rows))
+}
+
+test "so are up to eight ties at a mark, and a few of other kinds or on a larger loop" {
+  (rest, tie, count) = each(
+    ("", "A,G,0 G,A,0", 8),
+    ("G,A,0 ", "A,G,0 G,A,0", 4),
+    ("", "A,G,0 G,H,0 H,A,0", 4),
+    ("A,B,0 B,C,0 C,D,0 D,A,0 ", "A,G,0 G,A,0", 3),
+    ("A,B,0 B,C,0 C,D,0 D,A,0 ", "A,G,0 G,H,0 H,I,0 I,A,0", 3),
+    ("", "A,G,0 G,A,0 A,G,0", 3),
+  )
+
+  var rows: Text = rest
+  for at in 0..count {
+    rows.add(tie.replace("G", "G{at}").replace("H", "H{at}").replace("I", "I{at}") + " ")
+    expect_side_by_side(model.survey_from(rows))
+  }
+}
+
 test "a mark with many loops around it shares out its angle" {
   spokes = each(5, 9, 14)
   rows = List.filled_by(spokes, at => "Hub,R{at},0 R{at},R{(at + 1) % spokes},0")

@@ -27,6 +27,34 @@ pub fn ring(start: Point, heading: F64, is_wall: [Bool], scale: F64) -> Shape {
   priced(straighten_walls(arcs, is_wall), is_wall, run_length)
 }
 
+// A ring that opens no wider than the angle `room` at `start`. If a circle would, it's a petal.
+pub fn ring_within(room: F64, start: Point, heading: F64, is_wall: [Bool], scale: F64) -> Shape {
+  count = is_wall.size
+  if room >= if count == 2 { 2.0 } else { pi } { return ring(start, heading, is_wall, scale) }
+  (half, length) = (room / 2.0, scale * run_length)
+  arcs: List<Arc> = if count == 2 {
+    tip = start + direction(heading).scale(length)
+    [Arc { from: start, to: tip, bend: -half }, Arc { from: tip, to: start, bend: -half }]
+  } else {
+    from = start + direction(heading - 0.7 * half).scale(length)
+    to = start + direction(heading + 0.7 * half).scale(length)
+    far_side = Arc {
+      from,
+      to,
+      bend: -max(natural_bend(distance(from, to) / length, count - 2), 0.8),
+    }
+
+    [Arc { from: start, to: from, bend: -0.3 * half }]
+      + divide(far_side, count - 2, 0.0)
+      + [Arc { from: to, to: start, bend: -0.3 * half }]
+  }
+
+  // A thin petal has to be longer to hold a label.
+  var petal = priced(straighten_walls(arcs, is_wall), is_wall, run_length)
+  petal.cost += stretch_cost(min(room * scale / 1.4, 1.0)) / 2.0
+  petal
+}
+
 // `offset`, from 0 to 1, shifts the bends that are tried, so that however many ears join the same
 // two marks, no two are the same. `roominess` scales the ideal length of a run.
 pub data Variation { offset: F64, roominess: F64 = 1.0 }

@@ -16,6 +16,20 @@ test "a small ring's walls are straight" {
     == [true, false, false]
 }
 
+test "a petal is closed, and opens no wider than its room" {
+  room = each(0.05, 0.9, 1.9, 3.0)
+  petal = ring_within(room, origin, 0.0, List.filled(each(2, 3, 4, 30), false), 1.0)
+  (first, last) = (petal.arcs[0], petal.arcs[petal.arcs.size - 1].reversed())
+  expect petal.cost.is_finite()
+    and distance(first.from, origin) + distance(last.from, origin) < 1e-6
+  expect [first, last].all(
+    arc => geometry.direction(arc.heading(0.0)).x > (room / 2.0).cos() - 1e-6
+  )
+  for at in 1..petal.arcs.size {
+    expect distance(petal.arcs[at - 1].to, petal.arcs[at].from) < 1e-6
+  }
+}
+
 test "the cheapest ear of three walls completes a square" {
   shapes = ears(origin, vec2(run_length, 0.0), [true, true, true], Variation { offset: 0.5 })
   best = shapes.min_by(shape => shape.cost) else panic("there are shapes")

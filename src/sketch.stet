@@ -97,7 +97,7 @@ pub fn Sketch.attach_loop(edit self, index: Size) {
 pub fn Sketch.attach_spur(edit self, step: Step) {
   mark = step.start(@runs)
   leads_on = @exits[step.end(@runs)].size > 1
-  options = @options_from(mark, (heading, scale) => {
+  options = @options_from(mark, 1.0, (heading, _, scale) => {
     var shape = shapes.spur(@position(mark), heading, scale)
     if leads_on { shape.cost += @cost_of_looking_on(shape.arcs[0]) }
     shape
@@ -131,11 +131,46 @@ fn Sketch.walls(self, stretch: [Step]) -> List<Bool> {
 fn Sketch.best_ring(self, stretch: [Step]) -> Shape {
   mark = stretch[0].start(@runs)
   is_wall = @walls(stretch)
-  options = @options_from(mark, (heading, scale) => {
-    shapes.ring(@position(mark), heading, is_wall, scale)
+  options = @options_from(mark, @portion_for(stretch), (heading, room, scale) => {
+    shapes.ring_within(0.8 * room, @position(mark), heading, is_wall, scale)
   })
 
-  @cheapest(options, is_tied_at_end: true, _ => 0.0)
+  // A ring belongs beside the others at its mark, and neither around nor inside one.
+  nearby = @marks_near(stretch)
+  @cheapest(options, is_tied_at_end: true, shape => {
+    corners = geometry.outline(shape.arcs)
+    is_nested = nearby.any(point => geometry.encloses(corners, point))
+      or @is_inside_a_loop(mark, shape.arcs[0].heading(0.0))
+    if is_nested { overlap_cost } else { 0.0 }
+  })
+}
+
+// How much of a gap a ring may take, so that what's still to come at its mark fits beside it. A
+// network's first loop stays a circle, unless it's just one of several repeated measurements.
+fn Sketch.portion_for(self, stretch: [Step]) -> F64 {
+  mark = stretch[0].start(@runs)
+  drawn = @headings(mark).size
+
+  // A dangling run counts twice, since it needs room on both sides.
+  dangling = @exits[mark].count(step => @arcs[step.run] is none and @findings.is_dangling(step.run))
+  if drawn > 0 { return 2.0 / F64(@exits[mark].size - drawn + dangling) }
+  if stretch.size > 2 { return 1.0 }
+  1.0 / F64(max(@neighbors(mark).size, @neighbors(stretch[0].end(@runs)).size))
+}
+
+fn Sketch.neighbors(self, mark: Size) -> Set<Size> {
+  Set.of(@exits[mark].map(step => step.end(@runs)))
+}
+
+// Where the marks are that are placed, and one run away from a loop.
+fn Sketch.marks_near(self, steps: [Step]) -> List<Point> {
+  own = Set.of(steps.map(step => step.start(@runs)))
+  var near = Set<Size>()
+  for mark in own {
+    if @marks[mark] is not none { near.add_all(@neighbors(mark)) }
+  }
+
+  near.difference(own).filter_map(mark => @marks[mark])
 }
 
 fn Sketch.best_ear(
@@ -150,14 +185,18 @@ fn Sketch.best_ear(
 
   after = 1 + (whole_loop.find(stretch[0]) else panic("the stretch is part of the loop"))
   rest = (whole_loop[after..] + whole_loop[..after]).filter_map(step => @arc_along(step))
+  is_repeat = whole_loop.size == 2
+  nearby = if is_repeat { @marks_near(whole_loop) } else { [] }
   @cheapest(options, is_tied_at_end: true, shape => {
-    turn = geometry.signed_area(geometry.outline(shape.arcs + rest)).sign()
+    corners = geometry.outline(shape.arcs + rest)
+    turn = geometry.signed_area(corners).sign()
     last = stretch.size - 1
-    squeeze = @squeeze(stretch[0], shape.arcs[0], turn)
-      + @squeeze(stretch[last].reversed(), shape.arcs[last].reversed(), -turn)
+    squeeze = @squeeze(stretch[0], shape.arcs[0], turn, is_repeat)
+      + @squeeze(stretch[last].reversed(), shape.arcs[last].reversed(), -turn, is_repeat)
 
     // An ear on the wrong side would put its loop on top of a neighbor, or right around it.
     overlaps = clockwise(whole_loop, turn).any(side => @filled_sides.has(side))
+      or nearby.any(point => geometry.encloses(corners, point))
     squeeze + if overlaps { overlap_cost } else { 0.0 }
   })
 }
@@ -168,11 +207,13 @@ fn clockwise(steps: [Step], turn: F64) -> List<Step> {
 }
 
 // The cost of taking more than a fair share of the angle at a mark where other loops are still to
-// come. `turn` is 1 if the new loop lies clockwise of the arc, and otherwise -1.
-fn Sketch.squeeze(self, step: Step, arc: Arc, turn: F64) -> F64 {
+// come. `turn` is 1 if the new loop lies clockwise of the arc, and otherwise -1. A repeat is
+// drawn late, so it leaves room for all that still has to hang from the mark.
+fn Sketch.squeeze(self, step: Step, arc: Arc, turn: F64, is_repeat: Bool) -> F64 {
   mark = step.start(@runs)
   waiting = @exits[mark].count(other => {
-    other != step and @arcs[other.run] is none and @needs_an_angle(other.run)
+    if other == step or @arcs[other.run] is not none { return false }
+    (is_repeat and @marks[other.end(@runs)] is none) or @needs_an_angle(other.run)
   })
 
   angles = @headings(mark).map(heading => (turn * (heading - arc.heading(0.0))).floor_mod(tau))
@@ -193,8 +234,14 @@ fn Sketch.headings(self, mark: Size) -> List<F64> {
   @exits[mark].filter_map(step => @arc_along(step)?.heading(0.0))
 }
 
-// Shapes of several sizes that head into the gaps between the runs at a mark.
-fn Sketch.options_from(self, mark: Size, make: fn(F64, F64) -> Shape) -> List<Shape> {
+// Shapes of several sizes that head into the gaps between the runs at a mark, and keep to this
+// portion of each. `make` is given a heading, the angle that it has room for, and a scale.
+fn Sketch.options_from(
+  self,
+  mark: Size,
+  portion: F64,
+  make: fn(F64, F64, F64) -> Shape,
+) -> List<Shape> {
   taken = @headings(mark)
   waiting = @exits[mark].size - taken.size
   var options = List<Shape>()
@@ -202,8 +249,9 @@ fn Sketch.options_from(self, mark: Size, make: fn(F64, F64) -> Shape) -> List<Sh
     is_indoors = @is_inside_a_loop(mark, start + width / 2.0)
     for share in [0.5, 0.4, 0.6, 0.3, 0.7, 0.15, 0.85] {
       for scale in [1.0, 0.55, 0.75, 1.4, 2.0] {
-        var shape = make(start + share * width, scale)
+        var shape = make(start + share * portion * width, portion * width, scale)
         shape.cost += (share - 0.5).abs() / F64(waiting) - 0.2 * width
+        shape.cost += 60.0 * (1.0 - portion) * (share - 0.5).abs()
         if is_indoors { shape.cost += overlap_cost / 3.0 }
         options.push(shape)
       }
