@@ -14,12 +14,7 @@ pub fn draw(edit writing: Drawing, survey: Survey, findings: Findings, placed: L
   var placer = Placer.new(placed.arcs)
   for point in placed.marks { placer.reserve(Rect.centered(point, vec2(12.0, 12.0))) }
   for arc in placed.arcs { placer.reserve(Rect.around(chart.arrowhead(arc))) }
-  for at, group in findings.suspects {
-    for run in group {
-      label = placer.along(placed.arcs[run], vec2(22.0, 22.0))
-      writing.add("{leader(label)}{badge(at, label.area.center())}", label.area)
-    }
-  }
+  draw_badges(edit writing, edit placer, findings, placed)
 
   // Labels that fit inside their loops go first, so that no other label takes their place.
   var cramped = List<(Size, Point)>()
@@ -42,6 +37,26 @@ pub fn draw(edit writing: Drawing, survey: Survey, findings: Findings, placed: L
     closure = findings.closures[index]
     label = placer.away_from(spot, tag_size(closure))
     writing.add(tag(index, closure, label), label.area)
+  }
+}
+
+// Badges that fit on their runs go first, so that no other badge takes their place.
+fn draw_badges(edit writing: Drawing, edit placer: Placer, findings: Findings, placed: Layout) {
+  var cramped = List<(Size, Point)>()
+  for at, group in findings.suspects {
+    for run in group {
+      if placer.along(placed.arcs[run], 11.0) is some(label) {
+        writing.add(badge(at, label.area.center()), label.area)
+      } else {
+        cramped.push((at, placed.arcs[run].at(0.36)))
+      }
+    }
+  }
+
+  for (_, spot) in cramped { placer.reserve(Rect.centered(spot, vec2(6.0, 6.0))) }
+  for (at, spot) in cramped {
+    label = placer.away_from(spot, vec2(22.0, 22.0))
+    writing.add("{leader(label)}{badge(at, label.area.center())}", label.area)
   }
 }
 
@@ -89,7 +104,7 @@ fn mark_name(name: Str, label: Label) -> Html {
 
 fn leader(label: Label) -> Html {
   to = label.points_to else return ""
-  from = to.max(label.area.low).min(label.area.high)
+  from = label.area.nearest(to)
   """
     <path class='leader' d='M{px(from.x)} {px(from.y)}L{px(to.x)} {px(to.y)}'/>
     <circle class='tip' cx='{px(to.x)}' cy='{px(to.y)}' r='2'/>

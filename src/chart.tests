@@ -86,9 +86,11 @@ fn Scene.expect_only_suspects_highlighted(self) {
     for run in group {
       drawn = @drawn(run)
       expect drawn.class == "run suspect" and @seen.glows.has(drawn.trace)
-      expect @seen.badges.any(
+      own = @seen.badges.filter(
         badge => badge.name == "S{at + 1}" and are_on([badge.spot()], [drawn.trace])
       )
+      expect not own.is_empty()
+      expect own.any(badge => badge.leader is none) or not @has_room_for_a_badge(drawn)
     }
   }
 
@@ -97,6 +99,26 @@ fn Scene.expect_only_suspects_highlighted(self) {
     expect @seen.dots.all(dot => distance(dot, badge.spot()) > 10.0)
     if badge.leader is some(leader) { expect distance(leader[0], badge.center) < 16.0 }
   }
+}
+
+// Whether a badge would fit anywhere on the run, a few pixels clear of the marks, the arrowheads
+// and the badges that are on their own runs.
+fn Scene.has_room_for_a_badge(self, drawn: DrawnRun) -> Bool {
+  arrows = @seen.runs.map(run => viewer.box_around(run.arrow))
+  for at in 1..drawn.trace.size {
+    for part in 0..200 {
+      spot = drawn.trace[at - 1].mix(drawn.trace[at], F64(part) / 200.0)
+      if @seen.dots.all(dot => distance(dot, spot) > 21.0)
+          and arrows.all(arrow => arrow.distance_to(spot) > 12.5)
+          and @seen.badges.all(
+            badge => badge.leader is not none or distance(badge.center, spot) > 28.0
+          ) {
+        return true
+      }
+    }
+  }
+
+  false
 }
 
 fn Scene.expect_loops_shaded_by_verdict(self) {
@@ -224,6 +246,7 @@ test "no label covers anything but lines, even in a crowded survey" {
   scene = scene_of(model.tangle(u64(each(0..2)), mark_count, run_count), 3)
   scene.expect_no_label_covered()
   scene.expect_no_arrow_or_badge_covered()
+  scene.expect_only_suspects_highlighted()
   scene.expect_names_at_their_marks()
 }
 

@@ -84,6 +84,8 @@ pub fn Rect.has(self, point: Point) -> Bool {
   @low.x <= point.x <= @high.x and @low.y <= point.y <= @high.y
 }
 
+pub fn Rect.nearest(self, point: Point) -> Point { point.max(@low).min(@high) }
+
 pub fn Rect.overlaps(self, other: Rect) -> Bool {
   @low.x < other.high.x
     and other.low.x < @high.x

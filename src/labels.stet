@@ -51,18 +51,21 @@ pub fn Placer.on(edit self, point: Point, size: Point) -> Label? {
   Label { area }
 }
 
-// Puts a label on an arc, or if that has no room, some way off with a line to it.
-pub fn Placer.along(edit self, arc: Arc, size: Point) -> Label {
-  spots = [0.36, 0.28, 0.44, 0.2, 0.52, 0.82].map(fraction => arc.at(fraction))
-  for spot in spots {
-    area = Rect.centered(spot, size)
-    if @covers_a_label(area) { continue }
-    @reserve(area)
-    return Label { area }
-  }
+// Puts a round label on an arc, if there's room anywhere along it.
+pub fn Placer.along(edit self, arc: Arc, radius: F64) -> Label? {
+  usual = [0.36, 0.28, 0.44, 0.2, 0.52, 0.82].map(fraction => arc.at(fraction))
+  spot = usual.first_where(each => @fits_a_disk(each, radius))
+    else try arc.points(2.0).first_where(each => @fits_a_disk(each, radius))
+  area = Rect.around([spot]).grown(radius)
+  @reserve(area)
+  Label { area }
+}
 
-  @reserve(Rect.centered(spots[0], vec2(6.0, 6.0)))
-  @away_from(spots[0], size)
+fn Placer.fits_a_disk(self, center: Point, radius: F64) -> Bool {
+  Rect.around([center]).grown(radius).cells(cell_size).all(cell => {
+    areas = @taken.get(cell) else return true
+    areas.all(other => geometry.distance(other.nearest(center), center) >= radius)
+  })
 }
 
 // Puts a label some way from a point, with a line to it.

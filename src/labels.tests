@@ -55,3 +55,13 @@ test "a name that would reach to the next mark is given a line to its own" {
     Placer.new(corners.map(corner => Arc { from: corner, to: corner.scale(9.0), bend: 0.0 }))
   expect placer.beside(origin, name_size).points_to == origin
 }
+
+test "a badge finds the only gap on its run, wherever that is" {
+  (arc, gap) = (line(0.0, 0.0, 200.0, 0.0), F64(each(2..19)) * 10.0)
+  var placer = Placer.new([arc])
+  placer.reserve(Rect { low: vec2(-50.0, -5.0), high: vec2(gap - 12.5, 5.0) })
+  placer.reserve(Rect { low: vec2(gap + 12.5, -5.0), high: vec2(250.0, 5.0) })
+  label = placer.along(arc, 11.0) else panic("there's room")
+  expect geometry.distance(label.area.center(), vec2(gap, 0.0)) <= 1.5
+  expect placer.along(arc, 11.0) is none
+}

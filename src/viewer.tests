@@ -70,15 +70,16 @@ pub fn page(svg: Str) -> Box {
 
 // What the heading, the chart and the lists each cover.
 pub fn extents(svg: Str) -> List<Box> {
-  panels(svg).map(elements => {
-    spots = elements.flat_map(element => element.reach())
-    var box = Box { low: spots[0], high: spots[0] }
-    for spot in spots {
-      box = Box { low: box.low.min(spot), high: box.high.max(spot) }
-    }
+  panels(svg).map(elements => box_around(elements.flat_map(element => element.reach())))
+}
 
-    box
-  })
+pub fn box_around(spots: [Spot]) -> Box {
+  var box = Box { low: spots[0], high: spots[0] }
+  for spot in spots {
+    box = Box { low: box.low.min(spot), high: box.high.max(spot) }
+  }
+
+  box
 }
 
 fn read_run(title: Element, rest: [Element]) -> DrawnRun {
