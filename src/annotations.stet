@@ -4,7 +4,7 @@ import vectors { vec2 }
 import ./chart
 import ./drawing { Drawing, px }
 import ./findings { Closure, Findings }
-import ./geometry { Point, Rect }
+import ./geometry { Point, Rect, Segment }
 import ./labels { Label, Placer }
 import ./layout { Layout }
 import ./survey { Survey }
@@ -18,8 +18,9 @@ pub fn draw(edit writing: Drawing, survey: Survey, findings: Findings, placed: L
 
   // Labels that fit inside their loops go first, so that no other label takes their place.
   var cramped = List<(Size, Point)>()
-  for index, spot in loop_spots(placer, findings, placed) {
-    closure = findings.closures[index]
+  shades = shades_of(findings, placed)
+  for index, closure in findings.closures {
+    spot = loop_spot(placer, shades[index], shades)
     if placer.on(spot, tag_size(closure)) is some(label) {
       writing.add(tag(index, closure, label), label.area)
     } else {
@@ -60,26 +61,29 @@ fn draw_badges(edit writing: Drawing, edit placer: Placer, findings: Findings, p
   }
 }
 
-// For each loop, a spot that's inside it, and not inside a loop that's shaded over it.
-fn loop_spots(placer: Placer, findings: Findings, placed: Layout) -> List<Point> {
-  outlines = findings.closures.map(closure => geometry.outline(placed.arcs_along(closure.steps)))
-  order = chart.shading_order(outlines)
-  bounds = order.map(index => Rect.around(outlines[index]))
-  var spots = List.filled(outlines.size, Point.zero())
-  for layer, index in order {
-    var above = List<Size>()
-    for other in layer + 1..order.size {
-      if bounds[other].overlaps(bounds[layer]) { above.push(other) }
-    }
+// A loop as it's shaded. Those with a higher `layer` are shaded over it.
+data Shade { outline: List<Point>, bounds: Rect, layer: Size }
 
-    spots[index] = placer.roomiest_spot(outlines[index], spot => {
-      above.any(
-        other => bounds[other].has(spot) and geometry.encloses(outlines[order[other]], spot)
-      )
-    })
+fn shades_of(findings: Findings, placed: Layout) -> List<Shade> {
+  outlines = findings.closures.map(closure => geometry.outline(placed.arcs_along(closure.steps)))
+  var shades = outlines.map(outline => Shade { outline, bounds: Rect.around(outline), layer: 0 })
+  for layer, index in chart.shading_order(outlines) { shades[index].layer = layer }
+  shades
+}
+
+// A spot that's inside a loop, and not inside a loop that's shaded over it.
+fn loop_spot(placer: Placer, own: Shade, shades: [Shade]) -> Point {
+  var above = List<Size>()
+  for index, other in shades {
+    if other.layer > own.layer and other.bounds.overlaps(own.bounds) { above.push(index) }
   }
 
-  spots
+  above.sort_by(index => shades[index].layer)
+  placer.roomiest_spot(own.outline, spot => {
+    above.any(
+      index => shades[index].bounds.has(spot) and geometry.encloses(shades[index].outline, spot)
+    )
+  })
 }
 
 fn tag_size(closure: Closure) -> Point {
@@ -103,8 +107,7 @@ fn mark_name(name: Str, label: Label) -> Html {
 }
 
 fn leader(label: Label) -> Html {
-  to = label.points_to else return ""
-  from = label.area.nearest(to)
+  Segment { from, to } = label.leader() else return ""
   """
     <path class='leader' d='M{px(from.x)} {px(from.y)}L{px(to.x)} {px(to.y)}'/>
     <circle class='tip' cx='{px(to.x)}' cy='{px(to.y)}' r='2'/>

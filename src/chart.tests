@@ -199,6 +199,22 @@ fn Scene.expect_no_arrow_or_badge_covered(self) {
   }
 }
 
+fn Scene.expect_no_leader_through_a_label(self) {
+  disk = vec2(7.5, 7.5)
+  labels = @seen.tags.map(tag => (tag.box, tag.leader))
+    + @seen.names.map(name => (name.box, name.leader))
+    + @seen.badges.map(
+      badge => (viewer.box_around([badge.center - disk, badge.center + disk]), badge.leader)
+    )
+  for own, (_, leader) in labels {
+    line = leader else continue
+    spots = List.filled_by(101, at => line[0].mix(end_of(line), F64(at) / 100.0))
+    for other, (box, _) in labels {
+      expect other == own or spots.all(spot => box.distance_to(spot) > 0.0)
+    }
+  }
+}
+
 fn Scene.expect_all_in_place(self) {
   @expect_runs_join_their_marks()
   @expect_no_run_hidden()
@@ -209,6 +225,7 @@ fn Scene.expect_all_in_place(self) {
   @expect_errors_in_their_loops()
   @expect_no_label_covered()
   @expect_no_arrow_or_badge_covered()
+  @expect_no_leader_through_a_label()
 }
 
 const harbor: [u8] = embed "../examples/harbor.csv"
@@ -217,6 +234,20 @@ test "everything is in its place in the example" {
   scene = scene_of(survey.parse(harbor.utf8() else panic("the example is text")), 30)
   expect scene.seen.badges.size == 1
   scene.expect_all_in_place()
+}
+
+const double_run: [u8] = embed "../examples/double_run.csv"
+
+test "everything is in its place in a harbor that was leveled both ways" {
+  scene_of(survey.parse(double_run.utf8() else panic("the example is text")), 30)
+    .expect_all_in_place()
+}
+
+test "leaders keep clear of other labels in a survey that needs many" {
+  set_time_limit(300s)
+  scene = scene_of(model.tangle(u64(each(0..4)), 12, 45), 3)
+  expect scene.seen.tags.count(tag => tag.leader is not none) >= 2
+  scene.expect_no_leader_through_a_label()
 }
 
 test "everything is in its place with several groups of suspects" {

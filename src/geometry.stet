@@ -93,6 +93,15 @@ pub fn Rect.overlaps(self, other: Rect) -> Bool {
     and other.low.y < @high.y
 }
 
+// Whether any of the segment is inside.
+pub fn Rect.is_struck_by(self, segment: Segment) -> Bool {
+  rising = Segment { from: vec2(@low.x, @high.y), to: vec2(@high.x, @low.y) }
+  @has(segment.from)
+    or @has(segment.to)
+    or segment.crosses(rising)
+    or segment.crosses(Segment { from: @low, to: @high })
+}
+
 pub fn Rect.size(self) -> Point { @high - @low }
 
 pub fn Rect.grown(self, margin: F64) -> Rect {

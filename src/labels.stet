@@ -3,19 +3,34 @@ import math { tau }
 import unicode
 import vectors { vec2 }
 import ./board { Board }
-import ./geometry { Arc, Cell, Point, Rect }
+import ./geometry { Arc, Cell, Point, Rect, Segment }
 
 // A label that has no room at what it describes is joined to it by a line.
 pub data Label { area: Rect, points_to: Point? = none }
 
-pub type Placer { lines: Board, taken: Map<Cell, List<Rect>> }
+pub fn Label.leader(self) -> Segment? {
+  to = try @points_to
+  Segment { from: @area.nearest(to), to }
+}
+
+pub type Placer {
+  lines: Board,
+
+  // All that a label mustn't cover, and the labels among that.
+  taken: Map<Cell, List<Rect>> = Map(),
+  written: Map<Cell, List<Rect>> = Map(),
+  leaders: Map<Cell, List<Segment>> = Map(),
+}
 
 const cell_size = 128.0
+
+// A leader through a label is worse than any distance, or any number of lines behind it.
+const strike_cost = 1000.0
 
 pub fn Placer.new(arcs: [Arc]) -> Placer {
   var lines = Board.new()
   for arc in arcs { lines.add(arc) }
-  Placer { lines, taken: Map() }
+  Placer { lines }
 }
 
 // A generous guess at the width of 12-pixel text, since the viewer chooses the font.
@@ -38,17 +53,39 @@ pub fn Placer.reserve(edit self, area: Rect) {
   for cell in area.cells(cell_size) { @taken.get_or_insert(cell, []).push(area) }
 }
 
-// Puts a label next to a point, on whichever side is clearest.
-pub fn Placer.beside(edit self, point: Point, size: Point) -> Label {
-  @cheapest_around(point, size, [9.0, 16.0, 34.0, 58.0])
+fn Placer.place(edit self, label: Label) -> Label {
+  @reserve(label.area)
+  for cell in label.area.cells(cell_size) { @written.get_or_insert(cell, []).push(label.area) }
+  if label.leader() is some(leader) {
+    for cell in cells_near(leader) { @leaders.get_or_insert(cell, []).push(leader) }
+  }
+
+  label
 }
 
-// Puts a label right on a point, if there's room for it.
+fn cells_near(leader: Segment) -> List<Cell> {
+  Rect.around([leader.from, leader.to]).grown(2.0).cells(cell_size)
+}
+
+// Puts a label next to a point, on whichever side is clearest.
+pub fn Placer.beside(edit self, point: Point, size: Point) -> Label {
+  @place_around(point, size, [9.0, 16.0, 34.0, 58.0])
+}
+
+// Puts a label on a point, or a few pixels from it, if there's room without crossing a line.
 pub fn Placer.on(edit self, point: Point, size: Point) -> Label? {
-  area = Rect.centered(point, size)
-  if @covers_a_label(area) or @lines.clearance(point) < 0.4 * size.y { return none }
-  @reserve(area)
-  Label { area }
+  margin = 0.4 * size.y
+  if @lines.clearance(point) < margin { return none }
+  center = try ([point] + around(point, margin / 2.0) + around(point, margin)).first_where(each => {
+    area = Rect.centered(each, size)
+    not @covers_a_label(area) and not @is_struck(area) and @lines.clearance(each) >= margin
+  })
+
+  @place(Label { area: Rect.centered(center, size) })
+}
+
+fn around(point: Point, radius: F64) -> List<Point> {
+  List.filled_by(8, step => point + geometry.direction(F64(step) * tau / 8.0).scale(radius))
 }
 
 // Puts a round label on an arc, if there's room anywhere along it.
@@ -56,9 +93,7 @@ pub fn Placer.along(edit self, arc: Arc, radius: F64) -> Label? {
   usual = [0.36, 0.28, 0.44, 0.2, 0.52, 0.82].map(fraction => arc.at(fraction))
   spot = usual.first_where(each => @fits_a_disk(each, radius))
     else try arc.points(2.0).first_where(each => @fits_a_disk(each, radius))
-  area = Rect.around([spot]).grown(radius)
-  @reserve(area)
-  Label { area }
+  @place(Label { area: Rect.around([spot]).grown(radius) })
 }
 
 fn Placer.fits_a_disk(self, center: Point, radius: F64) -> Bool {
@@ -70,19 +105,19 @@ fn Placer.fits_a_disk(self, center: Point, radius: F64) -> Bool {
 
 // Puts a label some way from a point, with a line to it.
 pub fn Placer.away_from(edit self, point: Point, size: Point) -> Label {
-  @cheapest_around(point, size, [20.0, 34.0, 50.0, 75.0, 110.0])
+  @place_around(point, size, [20.0, 34.0, 50.0, 75.0, 110.0])
 }
 
-// The spot inside an outline that's farthest from any line, and if possible isn't hidden.
+// The spot inside an outline that's farthest from any line, and if possible isn't hidden or
+// under a label.
 pub fn Placer.roomiest_spot(self, outline: [Point], is_hidden: fn(Point) -> Bool) -> Point {
   var best = @roomiest_of(spots_across(outline), outline, is_hidden)
-  if best.fit is :hidden {
+  if best.fit is :hidden or best.is_under_a_label {
     best = @roomiest_of([best.spot] + spots_along(outline), outline, is_hidden)
   }
 
   for stride in [16.0, 8.0, 8.0, 4.0] {
-    around = List.filled_by(8, step => geometry.direction(F64(step) * tau / 8.0).scale(stride))
-    best = @roomiest_of([best.spot] + around.map(shift => best.spot + shift), outline, is_hidden)
+    best = @roomiest_of([best.spot] + around(best.spot, stride), outline, is_hidden)
   }
 
   best.spot
@@ -91,7 +126,7 @@ pub fn Placer.roomiest_spot(self, outline: [Point], is_hidden: fn(Point) -> Bool
 // From worst to best. An outline cuts corners, so a spot at a line may be on either side of it.
 type Fit = outside | at_a_line | hidden | showing
 
-data Choice { spot: Point, fit: Fit, room: F64 }
+data Choice { spot: Point, fit: Fit, room: F64, is_under_a_label: Bool = false }
 
 fn Placer.roomiest_of(
   self,
@@ -116,10 +151,16 @@ fn Placer.roomiest_of(
       Fit.showing
     }
 
-    Choice { spot, fit, room }
+    Choice {
+      spot,
+      fit,
+      room,
+      is_under_a_label: has_overlap(@written, Rect.around([spot]).grown(4.0)),
+    }
   })
 
-  choices.max_by(choice => (Int(choice.fit), choice.room)) else panic("there are spots")
+  choices.max_by(choice => (Int(choice.fit), not choice.is_under_a_label, choice.room))
+    else panic("there are spots")
 }
 
 // Spots a little to each side of an outline, to find a small part of a loop that's left showing.
@@ -152,12 +193,27 @@ fn spots_across(outline: [Point]) -> List<Point> {
   spots
 }
 
-fn Placer.cheapest_around(edit self, point: Point, size: Point, gaps: [F64]) -> Label {
+// If each of the usual places would put a leader through a label, this looks more closely and
+// farther.
+fn Placer.place_around(edit self, point: Point, size: Point, gaps: [F64]) -> Label {
+  usual = @cheapest_around(point, size, gaps, 16)
+  if usual is some(label) and @strikes(label) == 0 { return @place(label) }
+  wider = @cheapest_around(point, size, gaps + [90.0, 130.0, 170.0, 220.0], 48)
+  @place(wider else Label { area: @free_area_around(point, size), points_to: point })
+}
+
+fn Placer.cheapest_around(
+  self,
+  point: Point,
+  size: Point,
+  gaps: [F64],
+  directions: Size,
+) -> Label? {
   var best: Label? = none, least = F64.infinity()
   for gap in gaps {
     needs_line = gap > 18.0
-    for step in 0..16 {
-      toward = geometry.direction(F64(step) * tau / 16.0)
+    for step in 0..directions {
+      toward = geometry.direction(F64(step) * tau / F64(directions))
       reach = (toward.scale(1.5)).map(part => part.clamp(-1.0, 1.0)).times(size.scale(0.5))
       area = Rect.centered(point + toward.scale(gap) + reach, size)
       var cost = gap / 8.0 + if needs_line { 3.0 } else { 0.0 }
@@ -166,17 +222,15 @@ fn Placer.cheapest_around(edit self, point: Point, size: Point, gaps: [F64]) -> 
       // With no line, a label is read as the nearest mark's, and its text may not fill its area.
       doubt = min(gap + 4.0 + size.x / 10.0, board.reach)
       if not needs_line and @lines.has_other_mark_near(area, doubt, point) { continue }
+      label = Label { area, points_to: if needs_line { point } else { none } }
+      cost += strike_cost * F64(@strikes(label))
+      if cost >= least { continue }
       cost += @closeness_to_lines(area)
-      if cost < least {
-        least = cost
-        best = Label { area, points_to: if needs_line { point } else { none } }
-      }
+      if cost < least { (best, least) = (label, cost) }
     }
   }
 
-  label = best else Label { area: @free_area_around(point, size), points_to: point }
-  @reserve(label.area)
-  label
+  best
 }
 
 // Searches wider and wider rings, and there's always room outside the chart.
@@ -194,9 +248,29 @@ fn Placer.free_area_around(self, point: Point, size: Point) -> Rect {
   }
 }
 
-fn Placer.covers_a_label(self, area: Rect) -> Bool {
+fn Placer.covers_a_label(self, area: Rect) -> Bool { has_overlap(@taken, area) }
+
+fn has_overlap(grid: Map<Cell, List<Rect>>, area: Rect) -> Bool {
   area.cells(cell_size).any(cell => {
-    @taken.get(cell) is some(areas) and areas.any(other => other.overlaps(area))
+    grid.get(cell) is some(areas) and areas.any(other => other.overlaps(area))
+  })
+}
+
+// One if a leader would go through this label, and one if its own would go through another.
+fn Placer.strikes(self, label: Label) -> Int {
+  Int(@is_struck(label.area)) + Int(label.leader() is some(leader) and @strikes_a_label(leader))
+}
+
+fn Placer.is_struck(self, area: Rect) -> Bool {
+  area.cells(cell_size).any(cell => {
+    @leaders.get(cell) is some(leaders)
+      and leaders.any(leader => area.grown(1.0).is_struck_by(leader))
+  })
+}
+
+fn Placer.strikes_a_label(self, leader: Segment) -> Bool {
+  cells_near(leader).any(cell => {
+    @written.get(cell) is some(areas) and areas.any(area => area.grown(1.0).is_struck_by(leader))
   })
 }
 

@@ -65,3 +65,32 @@ test "a badge finds the only gap on its run, wherever that is" {
   expect geometry.distance(label.area.center(), vec2(gap, 0.0)) <= 1.5
   expect placer.along(arc, 11.0) is none
 }
+
+test "a leader goes out through the one opening among other labels" {
+  var placer = Placer.new([])
+  opening = each(0..4)
+  walls = [vec2(25.0, 0.0), vec2(0.0, 25.0), vec2(-25.0, 0.0), vec2(0.0, -25.0)]
+  for at, center in walls {
+    size = if at % 2 == 0 { vec2(10.0, 39.0) } else { vec2(60.0, 10.0) }
+    if at != opening { expect placer.on(center, size) is not none }
+  }
+
+  leader = placer.away_from(origin, name_size).leader() else panic("it has a leader")
+  expect leader.from.normalize_or_zero().dot(walls[opening].normalize_or_zero()) > 0.7
+}
+
+test "a label isn't put across a leader that's already there" {
+  var placer = Placer.new([])
+  placer.reserve(Rect.centered(origin, vec2(6.0, 6.0)))
+  leader = placer.away_from(origin, name_size).leader() else panic("it has a leader")
+  label = placer.on(leader.from.mix(leader.to, 0.5), vec2(4.0, 4.0))
+  expect label is none
+}
+
+test "a spot for a leader to point to isn't under a label" {
+  arcs = [line(0.0, 0.0, 120.0, 0.0), line(120.0, 0.0, 0.0, 90.0), line(0.0, 90.0, 0.0, 0.0)]
+  var placer = Placer.new(arcs)
+  label = placer.on(vec2(30.0, 30.0), vec2(50.0, 30.0)) else panic("there's room")
+  spot = placer.roomiest_spot(geometry.outline(arcs), _ => false)
+  expect geometry.encloses(geometry.outline(arcs), spot) and not label.area.has(spot)
+}
