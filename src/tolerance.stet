@@ -36,3 +36,17 @@ pub fn is_within(error: i128, allowance: Allowance) -> Bool {
 
   -allowance <= error <= allowance
 }
+
+// A crew is never held to a stricter limit for leveling farther, or for giving a least allowance.
+pub proof fn never_stricter(
+  rate: Rate,
+  least: Allowance?,
+  shorter: Size,
+  longer: Size,
+  error: Int,
+) {
+  require shorter <= longer
+  claim if permits(:per_root_km(rate, none), shorter, error) {
+    permits(:per_root_km(rate, least), longer, error)
+  }
+}
