@@ -26,8 +26,8 @@
 - The shortest loops are those with the fewest runs. With `--per-root-km`, they're those with the
   least distance leveled, and then the fewest runs. Either way they're numbered most runs first.
 - Among equally short loops, those made of earlier lines win, so repeats of a measurement are each
-  compared with the shortest, or else the first. Reordering the file can therefore change a verdict
-  that's near the allowance.
+  compared with the first, unless lengths make another way shorter. Reordering the file can
+  therefore change a verdict that's near the allowance.
 - Only the chosen loops are judged, even among repeats. A longer way around may add up to more.
 - A loop is added up in the direction of its earliest line.
 - There are no suspects while every loop passes.
@@ -48,7 +48,8 @@
   right to left. The sheet adds nothing to a name.
 - With `--per-root-km`, a long loop can go around others. If a run is on more than two loops, not
   counting repeats, the marks are placed as without the option, and the chosen loops shaded on them.
-- Loops that hang from one mark are drawn side by side, where there's room.
+- Loops that hang from one mark are drawn side by side, where there's room. They're narrowed to
+  petals if circles wouldn't fit.
 - A name is nearer to its own mark than to any other, or else has a leader to it. A badge is on its
   run, and has a leader only if the run has no room. No name, error or badge covers another, a mark
   or an arrowhead, and a leader keeps clear of other labels where there's room.

@@ -7,6 +7,7 @@ removal alone would bring the remaining loops within tolerance.
     stet build
     tmp/main examples/harbor.csv --out tmp/harbor.svg
     tmp/main --tolerance 15 < examples/harbor.csv > tmp/lenient.svg
+    tmp/main examples/harbor.csv --sheet > tmp/closures.csv
 
 The first run finds that line 9 is the bad one, and gives its verdict on standard error:
 
@@ -22,28 +23,50 @@ decimals. Other columns are ignored, and a pair of marks may be measured any num
 
 `--tolerance` is how many millimeters a loop may be out in either direction, 3.0 by default.
 
-The exit code is 0 if the picture was made, even with loops out of tolerance. It's 1 for a mistake
-in the measurements, 2 for a wrong option or an unreadable file, and 3 if the picture can't be saved.
+`--per-root-km K` instead allows each loop K millimeters times the square root of its length in
+kilometers, rounded down to a tenth. K is from 0.1 to 100, with at most one decimal. Each measurement
+then needs a `length_km` above 0 and at most 50, with at most three decimals, and the shortest loops
+are chosen by that length. `--tolerance`, only if it's given too, is the least allowance.
+
+The exit code is 0 if the output was made, even with loops out of tolerance. It's 1 for a mistake
+in the measurements, 2 for a wrong option or an unreadable file, and 3 if the output can't be saved.
+
+## The closure sheet
+`--sheet` prints CSV in place of the picture, which `--out` still saves. It has each loop, then each
+suspect by its badge, then each dangling run. A minus marks a line that's walked backward. Lengths
+are empty without `--per-root-km`.
+
+    item,status,error_mm,allowed_mm,length_km,lines,route
+    L1,ok,5.0,6.0,2.250,2 3 -4,Quay > Church > Bridge > Quay
+    L2,out,-2.0,0.8,0.040,5 6,Quay > Gauge > Quay
+    S1,suspect,,,0.020,5,Quay > Gauge
+    S1,suspect,,,0.020,6,Gauge > Quay
+    ,dangling,,,0.005,7,Gauge > Staff
 
 ## Reading the picture
-Loops are numbered from L1, the largest, and those out of tolerance are red. The list beside the
-chart gives each loop's route and the file's lines that add up to its error. Suspects are yellow.
-Those that the loops can't tell apart share a badge, such as S1, and are listed together. Hover over
-a run to see its measurement. The chart shows connections, and isn't a map.
+Loops are numbered from L1, which has the most runs, and those out of tolerance are red. The list
+beside the chart gives each loop's route and the file's lines that add up to its error, and with
+`--per-root-km` its length and allowance. Suspects are yellow. Those that the loops can't tell apart
+share a badge, such as S1, and are listed together. Hover over a run to see its measurement. The
+chart shows connections, and isn't a map.
 
 ## What's proved, and what isn't
 The proofs start from the measurements once they're read, and stop at the findings that the picture
-is drawn from. They cover the runs of the command that finish.
+and the sheet are made from. They cover the runs of the command that finish.
 
 Proved:
-- Each loop's error is the exact sum of its measurements, with backward runs reversed, and it passes
-  exactly when that's within the tolerance. A faultless survey has no errors and no suspects.
+- Each loop's error is the exact sum of its measurements, with backward runs reversed, and its
+  length is the sum of theirs. A faultless survey has no errors and no suspects.
+- A loop passes exactly when its error is within its own allowance, equal included. That's the flat
+  tolerance, or else the exact K times the root of its length, rounded down and raised to any least
+  allowance. A longer loop is never allowed less.
 - A run is dangling exactly when it's on none of the chosen loops.
 - A suspect's group is exactly the runs that are on the same chosen loops as it is, and no suspect
   is named twice.
 - There's no suspect when every loop passes, and each suspect is on every loop that fails.
 - When a loop fails, a run that's on every failing loop, and is the first line of those like it, is
-  a suspect exactly when deleting it and choosing the loops again leaves them all within tolerance.
+  a suspect exactly when deleting it and choosing the loops again leaves each within its own
+  allowance.
 
 Checked on every run, which stops with a panic and no picture if a check fails. It's proved that
 nothing gets past these checks, but only tested that the search always satisfies them:
@@ -54,23 +77,29 @@ nothing gets past these checks, but only tested that the search always satisfies
 - The loops that remain without a group's first line use none of the group's other lines.
 
 Only tested:
-- That the loops are the shortest, against models that try every loop in surveys of up to 60 lines,
-  and that the largest comes first.
+- That the loops are the shortest, by runs or by length, against models that try every loop in
+  surveys of up to 60 lines, and that the one with the most runs comes first.
 - Two shortcuts in finding suspects: that deleting any other line of a group gives the same verdict
   as deleting its first, and that a failing loop is still chosen when a line that isn't on it is
-  deleted. The tests delete each line in turn and start again, in surveys of up to about 200 lines.
+  deleted. The tests delete each line in turn and start again, in surveys of up to about 200 lines,
+  or about 30 with lengths.
 - Reading the CSV and the options, the verdict's words and counts, and saving the picture.
+- That the sheet adds up by hand, and agrees with the picture and the verdict.
 - The layout and the picture. The tests read the SVG back, for the example and for generated surveys
   of up to 20 lines. They check where each run, arrowhead, highlight, badge, name and error is, that
   nothing is off the page, and that the listed loops add up by hand. On up to 70 lines, they check
-  that no label covers another label, a mark or an arrowhead.
+  that no label covers another label, a mark or an arrowhead, and that a badge is on its run if
+  there's room. On up to 45, they check that no leader goes through a label.
 
 The layout is a search, so runs can cross even where they needn't. In a dense survey, lines can run
-under or across labels, smaller loops can cover a larger one, and marks can overlap around one that
-has over 100 runs. The lists then still have every loop, suspect and dangling run.
+under or across labels, a leader with no clear way out can cross one, smaller loops can cover a
+larger one, and marks can overlap around one that has over 100 runs. Where several loops of different
+kinds hang from one mark, one can still be drawn inside another. The lists then still have every
+loop, suspect and dangling run.
 
-A harbor's survey takes under a second, and a mesh of 10,000 measurements about 3 seconds. Tangled
-or larger ones are much slower: 3,000 measurements between random marks take 50 seconds and 700 MB,
-and a mesh of 39,000 takes 90. So are busy marks: 300 runs from one mark, or 365 repeats of one
-pair, take 10 seconds. A failing loop of 1,000 sections that were each measured twice takes 7, and
-one of 2,000 takes 80.
+A harbor's survey takes under a second, and a mesh of 10,000 measurements about 2 seconds, or 2 to 6
+with mixed lengths. Tangled or larger ones are slower: 3,000 measurements between random marks take
+up to 90 seconds and 700 MB, and a mesh of 39,000 takes 15. So are busy marks: 300 runs from one
+mark, or 365 repeats of one pair, take 10 seconds. Finding suspects chooses the loops again for each
+group that's on every failing loop. So one bad line across the whole of a 10,000-measurement mesh
+takes 30 seconds, and a failing loop of 2,000 sections that were each measured twice takes 15.
