@@ -137,6 +137,11 @@ test "so are up to eight ties at a mark, and a few of other kinds or on a larger
   }
 }
 
+test "the thin petals at a busy mark don't put their own marks together" {
+  rows = List.filled_by(20, at => "A,G{at},0 G{at},H{at},0 H{at},I{at},0 I{at},A,0")
+  expect_nothing_hidden(model.survey_from(rows.join(" ")))
+}
+
 test "a mark with many loops around it shares out its angle" {
   spokes = each(5, 9, 14)
   rows = List.filled_by(spokes, at => "Hub,R{at},0 R{at},R{(at + 1) % spokes},0")

@@ -36,12 +36,15 @@ pub fn ring_within(room: F64, start: Point, heading: F64, is_wall: [Bool], scale
     tip = start + direction(heading).scale(length)
     [Arc { from: start, to: tip, bend: -half }, Arc { from: tip, to: start, bend: -half }]
   } else {
-    from = start + direction(heading - 0.7 * half).scale(length)
-    to = start + direction(heading + 0.7 * half).scale(length)
+    // However thin it is, it's long enough to keep these two marks apart.
+    spread = max(0.7 * half, 0.01)
+    stem = max(length, 20.0 / spread.sin())
+    from = start + direction(heading - spread).scale(stem)
+    to = start + direction(heading + spread).scale(stem)
     far_side = Arc {
       from,
       to,
-      bend: -max(natural_bend(distance(from, to) / length, count - 2), 0.8),
+      bend: -max(natural_bend(distance(from, to) / (0.6 * run_length), count - 2), 0.8),
     }
 
     [Arc { from: start, to: from, bend: -0.3 * half }]
