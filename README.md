@@ -93,9 +93,9 @@ Only tested:
 
 The layout is a search, so runs can cross even where they needn't. In a dense survey, lines can run
 under or across labels, a leader with no clear way out can cross one, smaller loops can cover a
-larger one, and marks can overlap around one that has over 100 runs. Where several loops of different
-kinds hang from one mark, one can still be drawn inside another. The lists then still have every
-loop, suspect and dangling run.
+larger one, and marks can overlap around one that has over 100 runs. Where many loops, or several
+large ones, hang from one mark, one can still be drawn inside another. The lists then still have
+every loop, suspect and dangling run.
 
 A harbor's survey takes under a second, and a mesh of 10,000 measurements about 2 seconds, or 2 to 6
 with mixed lengths. Tangled or larger ones are slower: 3,000 measurements between random marks take
