@@ -1,9 +1,11 @@
 # Notes
 
 ## Open questions
-- **Should the sheet guard against spreadsheet formulas?** Names are written exactly as they're
-  spelled, so a route whose first mark begins with `=`, `+`, `-` or `@` may be taken for a formula.
-  The alternative is an apostrophe before such a cell, which a program would read as part of a name.
+- **What should `--max-suspects N` do when N falls inside a group?** Listing exactly the first N
+  would split suspects that the loops can't tell apart, against SPEC.md and rule 5. So the list stops
+  before that group, and has fewer than N. If the first group is larger than N, as when a lone loop
+  of more than N runs fails, it has only the number left out. The alternative is to finish the
+  group, and list more than N.
 
 ## Rules that must always hold
 1. A loop's error is the exact sum of its measurements, in whole tenths of a millimeter, with the
@@ -13,7 +15,8 @@
 3. A run is marked as dangling exactly when no loop at all could check it.
 4. When a loop fails, a measurement is a suspect exactly when deleting its line and running the
    command again with the same options would leave every loop passing.
-5. Suspects that the loops can't tell apart are always shown together.
+5. Suspects that the loops can't tell apart are always shown together. A shortened list has all of
+   a group or none of it.
 6. The picture leaves nothing out: it has every mark, every run and every loop's error. Each
    arrowhead points the way its run was measured, and each highlight, badge, name and error is at
    the run, mark or loop that it's about.
@@ -21,6 +24,8 @@
 8. A loop passes exactly when its error is within its own allowance, equal included. No approximate
    root ever tips a verdict.
 9. The sheet, the picture and the verdict always agree.
+10. The suspects listed and the number left out always add up to the verdict's count.
+11. `--max-suspects` never changes a loop, a verdict, or which measurements are suspect.
 
 ## Other rules
 - The shortest loops are those with the fewest runs. With `--per-root-km`, they're those with the
@@ -33,7 +38,9 @@
 - There are no suspects while every loop passes.
 - The loops that remain without a measurement are chosen afresh, each has its own allowance, and all
   of the file is judged. So with a bad measurement in each of two networks, there's no suspect.
-- Zeros at the end don't count as decimals, in a rise, a length or an option: 0.2500 km is 0.250.
+- A shortened list of suspects ends at the first group that doesn't fit, even if a later one would.
+- Zeros at the end don't count as decimals, in a rise, a length, a tolerance or K: 0.2500 km is
+  0.250. `--max-suspects` is a count, and takes no decimal point.
 - With `--sheet` and `--out`, the picture is saved first, so that a failed save prints no sheet.
 - The only link between two groups of loops is dangling too, since nothing checks it.
 - Names that differ only in invisible characters, in the kind or number of spaces between words or
@@ -48,6 +55,7 @@
   right to left. The sheet adds nothing to a name.
 - With `--per-root-km`, a long loop can go around others. If a run is on more than two loops, not
   counting repeats, the marks are placed as without the option, and the chosen loops shaded on them.
+  L1 may then not be the loop that's laid out first.
 - Loops that hang from one mark are drawn side by side, where there's room. They're narrowed to
   petals if circles wouldn't fit.
 - A name is nearer to its own mark than to any other, or else has a leader to it. A badge is on its
