@@ -43,6 +43,9 @@ are empty without `--per-root-km`.
     S1,suspect,,,0.020,6,Gauge > Quay
     ,dangling,,,0.005,7,Gauge > Staff
 
+Names are written exactly as they're spelled. Beware that a spreadsheet may take a route that begins
+with `=`, `+`, `-` or `@` for a formula, so import that column as text.
+
 ## Reading the picture
 Loops are numbered from L1, which has the most runs, and those out of tolerance are red. The list
 beside the chart gives each loop's route and the file's lines that add up to its error, and with
