@@ -124,6 +124,8 @@ pub fn Findings.dangling_count(self) -> Size { @loops_of_run.count(found => foun
 
 pub fn Findings.failing_count(self) -> Size { @closures.count(closure => not closure.passes) }
 
+pub fn Findings.suspect_count(self) -> Size { @suspects.sum(group => group.size) }
+
 spec fn is_exact(closure: Closure, survey: Survey, tolerance: Tolerance) -> Bool {
   closure.length == closure.steps.sum(step => loops.leveled(step, survey.runs))
     and closure.error == closure.steps.sum(step => loops.signed_rise(step, survey.runs))

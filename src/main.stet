@@ -1,4 +1,4 @@
-// harbor-loops [FILE] [--tolerance MM] [--per-root-km K] [--sheet] [--out FILE]
+// harbor-loops [FILE] [--tolerance MM] [--per-root-km K] [--sheet] [--max-suspects N] [--out FILE]
 //
 // Reads a survey's measurements, draws its loops as SVG or lists them as CSV, and gives the verdict
 // on standard error.
@@ -9,6 +9,7 @@ import system
 import ./findings { Findings }
 import ./picture
 import ./sheet
+import ./shortlist { Limit }
 import ./survey { Survey }
 import ./tolerance { Tolerance }
 import ./wording
@@ -26,6 +27,7 @@ data Options {
   tolerance: Allowance?,  // how many millimeters a loop may fail to close by (default: 3.0)
   per_root_km: Rate?,     // allow K mm times the root of its length_km, and at least MM if given
   sheet: Bool,            // print a closure sheet as CSV, and draw the picture only for --out
+  max_suspects: Limit?,   // list at most N suspects, in whole groups, and count the rest
   out: cli.File?,         // where to save the picture (default: standard output)
 }
 
@@ -33,6 +35,7 @@ Options is cli.Cli {
   file as "FILE",
   tolerance as "-t --tolerance MM",
   per_root_km as "--per-root-km K",
+  max_suspects as "--max-suspects N",
   out as "-o --out FILE"
 }
 
@@ -91,7 +94,9 @@ fn write(options: Options, input: [u8], measured: Survey, found: Findings) {
     save(options, input, picture.svg(measured, found))
   }
 
-  if options.sheet { io.with_stdout(add => add(sheet.csv(measured, found))) }
+  if options.sheet {
+    io.with_stdout(add => add(sheet.csv(measured, found, options.max_suspects)))
+  }
 }
 
 fn run(options: Options) {

@@ -1,18 +1,24 @@
 // The closure sheet: the findings as CSV, with a row for each loop, suspect and dangling run.
 import ./findings { Findings }
 import ./loops
+import ./shortlist { Limit }
 import ./survey { Run, Survey }
 import ./wording
 
 const header = "item,status,error_mm,allowed_mm,length_km,lines,route\n"
 
-pub fn csv(survey: Survey, findings: Findings) -> Text {
+pub fn csv(survey: Survey, findings: Findings, max_suspects: Limit? = none) -> Text {
   var sheet: Text = header
   for index in 0..findings.closures.size { sheet.add(loop_row(survey, findings, index)) }
-  for at, group in findings.suspects {
+  listed = shortlist.of(findings, max_suspects)
+  for at, group in listed.groups {
     for run in group {
       sheet.add(run_row(survey, findings, wording.group_name(at), "suspect", survey.runs[run]))
     }
+  }
+
+  if listed.left_out > 0 {
+    sheet.add(row(["", "unlisted", "", "", "", "", wording.more_suspects(listed.left_out)]))
   }
 
   for index, run in survey.runs {

@@ -4,9 +4,9 @@ import ./picture
 import ./tolerance { Tolerance }
 import ./viewer
 
-fn rows_below_header(rows: Str) -> Text {
+fn rows_below_header(rows: Str, max_suspects: Limit? = none) -> Text {
   measured = model.survey_from(rows)
-  csv(measured, findings.examine(measured, :flat(30))).trim_prefix(header)
+  csv(measured, findings.examine(measured, :flat(30)), max_suspects).trim_prefix(header)
 }
 
 test "a cell is quoted only if it has a comma or a quote, and names have nothing added" {
@@ -24,6 +24,25 @@ test "a small negative error keeps its sign, and a huge one is exact" {
 test "suspects are listed by group and then by line" {
   expect rows_below_header("A,B,0.0035 A,C,0.0001 B,C,0 C,D,-0.002 D,A,0")
     .ends_with("\nS1,suspect,,,,2,A > B\nS1,suspect,,,,4,B > C\nS2,suspect,,,,3,A > C\n")
+}
+
+test "a group that doesn't fit is left out whole, and so are those after it" {
+  (limit, ending) = each(
+    (1, " > A\n,unlisted,,,,,3 more suspects\n"),
+    (2, "\nS1,suspect,,,,2,A > B\nS1,suspect,,,,4,B > C\n,unlisted,,,,,1 more suspect\n"),
+  )
+
+  expect rows_below_header("A,B,0.0035 A,C,0.0001 B,C,0 C,D,-0.002 D,A,0", limit).ends_with(ending)
+}
+
+test "the list stops short of the limit rather than split a later group" {
+  expect rows_below_header("A,C,0.0001 A,B,0.0035 B,C,0 C,D,-0.002 D,A,0", 2)
+    .ends_with("\nS1,suspect,,,,2,A > C\n,unlisted,,,,,2 more suspects\n")
+}
+
+test "a thousand left out are written with a comma, in one cell" {
+  ring = List.filled_by(1001, at => "M{at},M{(at + 1) % 1001},1").join(" ")
+  expect rows_below_header(ring, 1000).ends_with("\n,unlisted,,,,,\"1,001 more suspects\"\n")
 }
 
 // A figure such as "-2.0" or "0.040", in units of its last place.

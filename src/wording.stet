@@ -30,6 +30,9 @@ pub fn loop_name(index: Size) -> Text { "L{index + 1}" }
 
 pub fn group_name(index: Size) -> Text { "S{index + 1}" }
 
+// What ends a list of suspects that leaves some out.
+pub fn more_suspects(count: Size) -> Text { count.with_noun("more suspect", "more suspects") }
+
 pub fn measurement(survey: Survey, run: Run) -> Text {
   (from, to) = (inline_name(survey, run.from), inline_name(survey, run.to))
   "line {run.line}: {from} → {to}, {signed_meters(run.rise)}"
@@ -93,7 +96,7 @@ fn either_way(tenths: Int) -> Text { "±{unsigned(tenths, 1)} mm" }
 
 fn about_suspects(findings: Findings) -> Text? {
   if findings.failing_count() == 0 { return none }
-  count = findings.suspects.sum(group => group.size)
+  count = findings.suspect_count()
   if count == 0 { return "No single measurement explains that." }
   "{count.with_noun("measurement is", "measurements are")} suspect."
 }

@@ -6,6 +6,8 @@ expect signed_millimeters(-3) == "−0.3 mm"
 expect signed_millimeters(0) == "0.0 mm"
 expect signed_meters(-7) == "−0.0007 m"
 expect signed_meters(12045) == "+1.2045 m"
+expect more_suspects(1) == "1 more suspect"
+expect more_suspects(1200) == "1,200 more suspects"
 
 test "a figure reads back as the number that it shows" (tenths: Int) {
   figure = signed_meters(tenths).trim_suffix(" m").replace("−", "-")
