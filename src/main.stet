@@ -91,7 +91,7 @@ fn save(options: Options, input: [u8], svg: Str) {
 // The sheet is last, so that a command that fails prints none.
 fn write(options: Options, input: [u8], measured: Survey, found: Findings) {
   if options.out is not none or not options.sheet {
-    save(options, input, picture.svg(measured, found))
+    save(options, input, picture.svg(measured, found, options.max_suspects))
   }
 
   if options.sheet {

@@ -333,6 +333,9 @@ test "--max-suspects works with the other options" with scenarios {
       stdout: sheet_header + rows,
       stderr: "1 of 2 loops is outside ±4.0 mm per root km. 4 measurements are suspect.\n",
     }
+
+    drawn = run_command(options).stdout
+    expect read_file("quay.svg") == drawn and drawn.contains(">2 more suspects</text>")
   })
 }
 

@@ -7,18 +7,19 @@ import ./drawing { px }
 import ./findings { Findings }
 import ./layout
 import ./report
+import ./shortlist { Limit }
 import ./survey { Survey }
 import ./wording
 
 const style: Html = embed "style.html"
 const margin = 36.0
 
-pub fn svg(survey: Survey, findings: Findings) -> Text {
+pub fn svg(survey: Survey, findings: Findings, max_suspects: Limit? = none) -> Text {
   placed = layout.arrange(survey, findings)
   var network = chart.draw(survey, findings, placed)
   annotations.draw(edit network, survey, findings, placed)
   heading = report.heading(survey, findings)
-  lists = report.lists(survey, findings, max(network.bounds().size().y, 1000.0))
+  lists = report.lists(survey, findings, max(network.bounds().size().y, 1000.0), max_suspects)
 
   (heading_size, chart_size) = (heading.bounds().size(), network.bounds().size())
   lists_size = lists.bounds().size()

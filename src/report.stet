@@ -8,6 +8,7 @@ import ./drawing { Drawing, px }
 import ./findings { Findings }
 import ./geometry { Arc, Point, Rect }
 import ./labels
+import ./shortlist { Limit }
 import ./survey { Survey }
 import ./wording
 
@@ -62,14 +63,23 @@ fn sample(entry: KeyEntry, line: Arc) -> Html {
 }
 
 // The lists go on in a new column once they're taller than `height`.
-pub fn lists(survey: Survey, findings: Findings, height: F64) -> Drawing {
+pub fn lists(
+  survey: Survey,
+  findings: Findings,
+  height: F64,
+  max_suspects: Limit? = none,
+) -> Drawing {
   var column = Column { page: Drawing.new(), height }
   if not findings.suspects.is_empty() {
     column.section(
       "Suspects",
       "Removing any one of these alone brings the remaining loops within tolerance.",
     )
-    for at, group in findings.suspects { column.suspects(survey, at, group) }
+    listed = shortlist.of(findings, max_suspects)
+    for at, group in listed.groups { column.suspects(survey, at, group) }
+    if listed.left_out > 0 {
+      column.paragraph(0.0, :strong, wording.more_suspects(listed.left_out))
+    }
   }
 
   if not findings.closures.is_empty() {

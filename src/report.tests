@@ -2,10 +2,12 @@ import ./model
 import ./tolerance { Tolerance }
 
 // The words of the lists, with a bar after each line.
-fn listed(rows: Str) -> Text { listed_for(model.survey_from(rows), :flat(30)) }
+fn listed(rows: Str, limit: Limit? = none) -> Text {
+  listed_for(model.survey_from(rows), :flat(30), limit)
+}
 
-fn listed_for(measured: Survey, tolerance: Tolerance) -> Text {
-  elements = lists(measured, findings.examine(measured, tolerance), 800.0).elements
+fn listed_for(measured: Survey, tolerance: Tolerance, limit: Limit? = none) -> Text {
+  elements = lists(measured, findings.examine(measured, tolerance), 800.0, limit).elements
   lines = elements.map(element => "{element.text().cut_text("</text>").0.cut_last('>').1 else ""}|")
   lines.join("")
 }
@@ -15,6 +17,13 @@ test "suspects that can't be told apart are listed under one name" {
   expect text.contains(
     "|S1|The loops can&#39;t tell these 2 apart:|line 2: A → B, +0.0035 m|line 3: B → C, 0.0000 m|S2|line 6: A → C, +0.0001 m|Loops|"
   )
+}
+
+test "a shortened list has whole groups, and ends with how many are left out" {
+  rows = "A,B,0.0035 B,C,0 C,D,-0.002 D,A,0 A,C,0.0001"
+  expect listed(rows, 1).contains(" within|tolerance.|3 more suspects|Loops|")
+  expect listed(rows, 2).contains("m|line 3: B → C, 0.0000 m|1 more suspect|Loops|")
+  expect listed(rows, 3) == listed(rows)
 }
 
 test "a loop's entry has what's needed to add it up by hand" {
