@@ -139,7 +139,7 @@ spec fn is_on(run: Int, closure: Closure) -> Bool {
   any step in closure.steps { step.run == run }
 }
 
-spec fn are_alike(run: Int, other: Int, closures: [Closure]) -> Bool {
+pub spec fn are_alike(run: Int, other: Int, closures: [Closure]) -> Bool {
   every closure in closures { is_on(run, closure) == is_on(other, closure) }
 }
 

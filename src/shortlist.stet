@@ -1,6 +1,8 @@
 // Which suspects the sheet and the picture list, when there's a limit on how many.
-import ./findings { Findings }
+import ./findings { Findings, are_alike, examine }
+import ./survey { Survey }
 import ./suspects { Group }
+import ./tolerance { Tolerance }
 
 pub type Limit = Int where 1 <= it <= 1000
 
@@ -12,7 +14,9 @@ pub fn of(findings: Findings, limit: Limit?) -> Shortlist {
   // The first groups are listed, each whole and in its own place, which gives it its badge.
   claim result.groups.size <= findings.suspects.size
     and result.groups == findings.suspects[..result.groups.size]
-  claim count(result.groups) + result.left_out == findings.suspect_count()
+  claim count(result.groups) + result.left_out
+    == count(findings.suspects)
+    == findings.suspect_count()
   claim if limit is some(most) { count(result.groups) <= most }
 
   // Nothing is left out unless the next group would go over the limit.
@@ -28,6 +32,23 @@ pub fn of(findings: Findings, limit: Limit?) -> Shortlist {
   }
 
   Shortlist { groups, left_out: findings.suspect_count() - listed }
+}
+
+// A crew is never sent to level a run again without every other that could as well be the bad one.
+pub proof fn alike_suspects_are_listed_together(
+  survey: Survey,
+  tolerance: Tolerance,
+  limit: Limit?,
+) {
+  claim if examine(survey, tolerance) returns found and of(found, limit) returns listed {
+    every group in listed.groups {
+      every run in group {
+        every other in 0..survey.runs.size {
+          if are_alike(run, other, found.closures) { group.has(other) }
+        }
+      }
+    }
+  }
 }
 
 spec fn count(groups: [Group]) -> Int { groups.sum(group => group.size) }

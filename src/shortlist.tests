@@ -2,8 +2,6 @@
 import ./model
 import ./picture
 import ./sheet
-import ./survey { Survey }
-import ./tolerance { Tolerance }
 import ./viewer
 
 // The suspects' rows that fit: the first `limit`, less any that share a badge with the next.
