@@ -44,3 +44,11 @@ grep -qx 'Every loop closes within ±0.0 mm.' err
 sed 's/2001\.8999/2001.9000/' ring.csv | "$PROGRAM" --tolerance 0 -o ring.svg 2> err
 grep -qx '1 of 1 loop is outside ±0.0 mm. 20,000 measurements are suspect.' err
 [ "$(grep -c '>S1</text>' ring.svg)" -eq 20001 ]
+
+# That group is larger than any limit, so it's counted and not listed. The chart still badges it all.
+sed 's/2001\.8999/2001.9000/' ring.csv |
+  "$PROGRAM" --tolerance 0 --max-suspects 1000 --sheet -o ring.svg > sheet.csv 2> err
+grep -qx '1 of 1 loop is outside ±0.0 mm. 20,000 measurements are suspect.' err
+[ "$(tail -n +3 sheet.csv)" = ',unlisted,,,,,"20,000 more suspects"' ]
+grep -q '>20,000 more suspects</text>' ring.svg
+[ "$(grep -c '>S1</text>' ring.svg)" -eq 20000 ]
