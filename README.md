@@ -46,6 +46,17 @@ are empty without `--per-root-km`.
 Names are written exactly as they're spelled. Beware that a spreadsheet may take a route that begins
 with `=`, `+`, `-` or `@` for a formula, so import that column as text.
 
+## A shorter list of suspects
+`--max-suspects N`, from 1 to 1000, lists at most the first N suspect measurements, in the sheet and
+beside the chart. If any are left out, the list ends with how many:
+
+    S1,suspect,,,,2,Quay > Church
+    ,unlisted,,,,,2 more suspects
+
+Suspects that share a badge are never split up, so the list stops before a group that doesn't fit.
+It can therefore have fewer than N, or none if S1 alone has more than N. The chart still highlights
+and badges every suspect, and the verdict counts them all.
+
 ## Reading the picture
 Loops are numbered from L1, which has the most runs, and those out of tolerance are red. The list
 beside the chart gives each loop's route and the file's lines that add up to its error, and with
@@ -54,8 +65,9 @@ share a badge, such as S1, and are listed together. Hover over a run to see its 
 chart shows connections, and isn't a map.
 
 ## What's proved, and what isn't
-The proofs start from the measurements once they're read, and stop at the findings that the picture
-and the sheet are made from. They cover the runs of the command that finish.
+The proofs start from the measurements once they're read, and stop at the findings and the list of
+suspects that the picture and the sheet are made from. They cover the runs of the command that
+finish.
 
 Proved:
 - Each loop's error is the exact sum of its measurements, with backward runs reversed, and its
@@ -70,6 +82,9 @@ Proved:
 - When a loop fails, a run that's on every failing loop, and is the first line of those like it, is
   a suspect exactly when deleting it and choosing the loops again leaves each within its own
   allowance.
+- The suspects chosen for the list are the first groups, each whole, and as many as fit within
+  `--max-suspects`, or all of them without it. They and the number left out add up to the number of
+  suspects.
 
 Checked on every run, which stops with a panic and no picture if a check fails. It's proved that
 nothing gets past these checks, but only tested that the search always satisfies them:
@@ -88,6 +103,8 @@ Only tested:
   or about 30 with lengths.
 - Reading the CSV and the options, the verdict's words and counts, and saving the picture.
 - That the sheet adds up by hand, and agrees with the picture and the verdict.
+- That the sheet and the picture write the shortened list and the number left out, and that
+  `--max-suspects` changes nothing else in them or in the verdict.
 - The layout and the picture. The tests read the SVG back, for the example and for generated surveys
   of up to 20 lines. They check where each run, arrowhead, highlight, badge, name and error is, that
   nothing is off the page, and that the listed loops add up by hand. On up to 70 lines, they check
@@ -98,7 +115,7 @@ The layout is a search, so runs can cross even where they needn't. In a dense su
 under or across labels, a leader with no clear way out can cross one, smaller loops can cover a
 larger one, and marks can overlap around one that has over 100 runs. Where many loops, or several
 large ones, hang from one mark, one can still be drawn inside another. The lists then still have
-every loop, suspect and dangling run.
+every loop and dangling run, and every suspect that `--max-suspects` doesn't leave out.
 
 A harbor's survey takes under a second, and a mesh of 10,000 measurements about 2 seconds, or 2 to 6
 with mixed lengths. Tangled or larger ones are slower: 3,000 measurements between random marks take
