@@ -65,9 +65,10 @@ share a badge, such as S1, and are listed together. Hover over a run to see its 
 chart shows connections, and isn't a map.
 
 ## What's proved, and what isn't
-The proofs start from the measurements once they're read, and stop at the findings and the list of
-suspects that the picture and the sheet are made from. They cover the runs of the command that
-finish.
+The proofs start from the measurements once they're read, so they can't notice a line that's misread
+or lost. They stop before the picture, the sheet and the verdict are written, and don't say that the
+command always finishes. A loop here is one of those that the command chooses and numbers. Another
+way around may be further out than any of them.
 
 Proved:
 - Each loop's error is the exact sum of its measurements, with backward runs reversed, and its
@@ -75,32 +76,30 @@ Proved:
 - A loop passes exactly when its error is within its own allowance, equal included. That's the flat
   tolerance, or else the exact K times the root of its length, rounded down and raised to any least
   allowance. A longer loop is never allowed less.
-- A run is dangling exactly when it's on none of the chosen loops.
-- A suspect's group is exactly the runs that are on the same chosen loops as it is, and no suspect
-  is named twice.
+- A run is dangling exactly when it's on none of the loops.
+- A suspect's group is all the runs that are on exactly the same loops as it is, and no others. No
+  suspect is named twice.
 - There's no suspect when every loop passes, and each suspect is on every loop that fails.
-- When a loop fails, a run that's on every failing loop, and is the first line of those like it, is
-  a suspect exactly when deleting it and choosing the loops again leaves each within its own
-  allowance.
-- The suspects chosen for the list are the first groups, each whole, and as many as fit within
-  `--max-suspects`, or all of them without it. They and the number left out add up to the number of
-  suspects.
+- When a loop fails, a group that's on every failing loop is suspect exactly when deleting its first
+  line, and choosing the loops again, leaves them all passing.
+- The list of suspects has whole groups, in order, and stops only at one that would take it over
+  `--max-suspects`. Those listed and the number left out add up to the number of suspects.
 
-Checked on every run, which stops with a panic and no picture if a check fails. It's proved that
-nothing gets past these checks, but only tested that the search always satisfies them:
-- Each loop is closed and uses no run twice, and the loops are independent.
+Checked each time the command is used. It's proved that it stops with a panic and no output rather
+than break one of these, but only tested that it never has to:
+- Each loop is closed and uses no run twice, and no loop can be made from the others.
 - The loop count is measurements minus marks plus separate networks. Counting the networks is only
   tested.
-- No loop at all, chosen or not, goes through a dangling run.
-- The loops that remain without a group's first line use none of the group's other lines.
+- No closed route at all, chosen or not, could check a dangling run.
+- Once the first line of a group of suspects is deleted, the rest of the group is left dangling.
 
 Only tested:
 - That the loops are the shortest, by runs or by length, against models that try every loop in
   surveys of up to 60 lines, and that the one with the most runs comes first.
-- Two shortcuts in finding suspects: that deleting any other line of a group gives the same verdict
-  as deleting its first, and that a failing loop is still chosen when a line that isn't on it is
-  deleted. The tests delete each line in turn and start again, in surveys of up to about 200 lines,
-  or about 30 with lengths.
+- The rest of the rule for suspects: that deleting any other line of a group does the same as
+  deleting its first, and that deleting a line can't clear a failing loop that it isn't on. The
+  tests delete each line in turn and start again, in surveys of up to about 200 lines, or about 30
+  with lengths.
 - Reading the CSV and the options, the verdict's words and counts, and saving the picture.
 - That the sheet adds up by hand, and agrees with the picture and the verdict.
 - That the sheet and the picture write the shortened list and the number left out, and that
