@@ -51,3 +51,56 @@ older form of its first character, U+FA19, and the second has its accent as U+03
 - `--out` through a link and to a missing folder, and the program's output piped into itself.
 - 19 shapes of network, of up to 10,000 measurements, with and without lengths. None panicked, and
   the slowest, 1,000 repeats of one pair, took 20 seconds.
+
+## 2027-01-08, at 9e60e19
+A second look, mostly at the chart's geometry. The code hasn't changed, so the bugs above still stand.
+
+### Bugs
+**1. A run is drawn through a mark that it doesn't join, so the chart shows a tie that wasn't
+measured.** This has 33 measurements of 20 marks, and no mark has more than 7 runs:
+
+    (echo from,to,rise_m
+     for p in AB CD EF GH GI GJ FK LM EJ HG BF JN OL FA PG AQ RA BR JE ES AF LC ML MO GI CO LE EL \
+       OD ET TN NT SP; do echo $p | sed 's/./&,/g; s/$/0/'; done) | tmp/main > tmp/joint.svg
+
+- Right: line 23, L → C, keeps clear of B, which is on neither that run nor L7. A, B, F and R hang
+  from the rest by E → F alone, and the chart has to show that nothing checks their heights.
+  README.md says that the chart shows connections, and none of the flaws that it lists is this one.
+- Seen: line 23 passes 1.6 px from the center of B's dot, whose radius is 6. In a browser it reads as
+  two runs, L to B and B to C. So L7 seems to have four marks, and the dotted E → F seems to be on a
+  closed loop, E → F → B → L → E. The lists and the sheet are right.
+- It's rare in such surveys: 3 of 1,200 laid out like a town. It's usual around a mark with 50 runs
+  or more whose neighbors are also joined. With `Gauge,M0` and `M0,M1` and so on, up to `Gauge,M39`
+  and `M39,M40`, a run goes through another mark's dot in 10 places.
+
+**2. Minor: repeats are drawn on top of each other, and a suspect's highlight takes in good runs.**
+Five marks are leveled monthly for a year, and November's tie to the gauge is 20 mm out:
+
+    awk 'BEGIN { print "from,to,rise_m"; for (m = 1; m <= 12; m++)
+      print "A,B,1\nB,C,1\nC,D,1\nD,A,-3\nA,Gauge," (m == 11 ? 1.02 : 1) }' | tmp/main > tmp/year.svg
+
+- Right: 12 runs from A to Gauge that can be told apart, with only line 56 highlighted. NOTES.md's
+  rule 6 says that the picture has every run, and that each highlight is at the run that it's about.
+- Seen: lines 6, 51, 56 and 61 make one thick stroke, all of it inside the highlight. Lines 56 and 61
+  are each less than a line's width from line 6 all the way, so their loops have no inside to shade
+  or point to. With 11 months no runs merge, and with 20 most of the gauge's do. The lists are right.
+
+### For the owner to decide
+- **`--sheet --out f > f` loses the sheet, with exit 0.** Only the picture is left in f.
+- **Names in Cyrillic capitals are wider than the room that they're given.** With such names in
+  examples/harbor.csv, МАЯК ШИРОКИЙ МЫС reached into an error's box. All of it could still be read.
+
+### Tried, and found right
+- 300 surveys of 100 to 277 lines, most with lengths and many ties, which is more than the tests'
+  models take. The loops matched a separately written search for the shortest. In the 225 that
+  failed, the suspects matched deleting each line and running the program again.
+- 7,200 generated charts, and 116 stars, wheels, ladders, grids and repeats with and without lengths,
+  read back from the SVG. Each run joined its own marks, with its arrowhead, highlight and badge on
+  it, and each error was in its own loop, except among the repeats of bug 2. A few errors were on
+  another loop's shading, which NOTES.md allows where there's no room.
+- A failing loop around a bay, with up to 800 small loops along it, took at most 5 seconds for the
+  sheet. examples/harbor.csv repeated 100 times took 14 for the picture.
+- 26 spellings of a rise and 20 of the options, CR line ends, semicolons, spaces around quotes, inch
+  marks, and line numbers after empty lines. Each was read exactly or refused.
+- A save that runs out of room keeps the old picture, with exit 3. Eight saves at once, a named pipe,
+  closed standard streams, and appending the picture to its own input did no harm.
