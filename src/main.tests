@@ -76,6 +76,33 @@ test "ditto marks in a column of notes don't hide a bad measurement" with scenar
   })
 }
 
+const logbook = "from,to,rise_m,date,level,weather\nQuay,Church,1.0000,4 Jan,No 2,dry\n"
+
+test "nor do ditto marks in several columns" with scenarios {
+  notes = each(`",","`, `5 Jan,",rain`)
+  input = "{logbook}Church,Quay,-1.0000,{notes}\nQuay,Church,1.0500,\",\",\"\n"
+  with_tool(() => {
+    expect run_command("--sheet", input: input)
+      == refusal(1, "line 3: a quote, such as a ditto mark, runs on into the next measurement")
+  })
+}
+
+test "real quoted notes are read, even over several lines" with scenarios {
+  input = "{logbook}Church,Quay,-1.0000,5 Jan,\"No 2, No 3\",\"windy,\nsecond try\"\n"
+    + "Quay,Church,1.0500,5 Jan,\"pipe 6\"\"\",rain\n"
+  rows = """
+    L1,ok,0.0,3.0,,2 3,Quay > Church > Quay
+    L2,out,-50.0,3.0,,2 -5,Quay > Church > Quay
+    S1,suspect,,,,5,Quay > Church
+
+    """
+
+  with_tool(() => {
+    result = run_command("--sheet", input: input)
+    expect result.exit_code == 0 and result.stdout == sheet_header + rows
+  })
+}
+
 test "the tolerance is in millimeters, to a tenth" with scenarios {
   with_tool(() => {
     expect run_command("in.csv -t 4").stderr == "Every loop closes within ±4.0 mm.\n"
