@@ -241,6 +241,78 @@ test "whatever stray quotes the notes have, no measurement is lost" (
   }
 }
 
+// The headings of a file with up to seven columns of notes, before, among or after the others.
+fn headings_with_notes(edit rng: random.Rng) -> List<Text> {
+  var headings = List<Text>()
+  for name in ["from", "to", "rise_m"] { headings.push(name) }
+  headings.grow_by(1 + rng.below(7), "note")
+  if rng.below(2) == 0 { rng.shuffle(edit headings) }
+  headings
+}
+
+// A measurement's cells, with each note one of these.
+fn cells_under(headings: [Text], notes: [Text], edit rng: random.Rng) -> List<Text> {
+  headings.map(heading => match heading {
+    "from" => "A"
+    "to" => "B"
+    "rise_m" => "1.05"
+    else => notes[rng.below(notes.size)]
+  })
+}
+
+test "dittos are refused on the line where they begin, in any columns" (seed: u64) {
+  var rng = random.new(seed)
+  for _ in 0..50 {
+    headings = headings_with_notes(edit rng)
+    var lines = [headings, cells_under(headings, ["4 Jan", "\"No 2, No 3\""], edit rng)].map(
+      cells => cells.join(",")
+    )
+    for at in 0..2 + rng.below(3) {
+      var cells = cells_under(headings, ["\"", "\"", "\"", "dry", ""], edit rng)
+
+      // A name or a rise can be dittoed too, and a later line can have other flaws or be short.
+      flaws: List<Text> = if at == 0 { ["\""] } else { ["\"", "\" ", "6\"", "\"No 2\"", "1.05m"] }
+      if at == 0 or rng.below(3) == 0 {
+        cells[rng.below(cells.size)] = flaws[rng.below(flaws.size)]
+      }
+
+      if at > 0 and rng.below(3) == 0 { cells.truncate(3 + rng.below(cells.size - 2)) }
+      lines.push(cells.join(","))
+      if rng.below(5) == 0 { lines.push("") }
+    }
+
+    text = lines.join(["\n", "\r\n"][rng.below(2)])
+    expect (text, refused_line(text)) == (text, 3)
+  }
+}
+
+test "a file is refused or has all its measurements, whatever quotes its columns have" (seed: u64) {
+  var rng = random.new(seed)
+  for _ in 0..200 {
+    headings = headings_with_notes(edit rng)
+    notes = List.filled_by(3, _ => "{Note.all[rng.below(Note.all.size)].text()}")
+    rows = List.filled_by(2 + rng.below(2), _ => cells_under(headings, notes, edit rng).join(","))
+    text = "{headings.join(",")}\n{rows.join("\n")}"
+    if refused_line(text) is none { expect (text, parse(text).runs.size) == (text, rows.size) }
+  }
+}
+
+test "real notes are read in any columns, however many lines they take" (seed: u64) {
+  var rng = random.new(seed)
+  headings = headings_with_notes(edit rng)
+  notes: List<Text> = [
+    "12",
+    "\"No 2, No 3\"",
+    "\"pipe 6\"\"\"",
+    "\"windy,\nsecond try\"",
+    "\"cold, wet, windy,\nand dark, too\"",
+    "\"second try\n\"",
+  ]
+
+  rows = List.filled_by(4, _ => cells_under(headings, notes, edit rng).join(","))
+  expect parse("{headings.join(",")}\n{rows.join("\n")}").runs.size == 4
+}
+
 test "a stray quote in the header doesn't take in the first measurement" {
   expect parse("from,to,rise_m,\"note\nA,B,1,\"\nB,A,-2,\n") fails BadLine {
     line: 1,
@@ -249,6 +321,13 @@ test "a stray quote in the header doesn't take in the first measurement" {
 }
 
 test "a real note may have line breaks, commas and figures" {
-  note = each("windy,\nsecond try", "cold, wet, windy,\nand dark, too", "setups:\n12", "1, 2, 3, 4")
+  note = each(
+    "windy,\nsecond try",
+    "cold, wet, windy,\nand dark, too",
+    "setups:\n12",
+    "1, 2, 3, 4",
+    "\nwindy, second try",
+    "windy,\nsecond try,",
+  )
   expect parse("from,to,rise_m,note\nA,B,1,\"{note}\"\nB,A,-1,\n").runs.size == 2
 }
