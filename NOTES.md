@@ -20,7 +20,8 @@
 6. The picture leaves nothing out: it has every mark, every run and every loop's error. Each
    arrowhead points the way its run was measured, and each highlight, badge, name and error is at
    the run, mark or loop that it's about.
-7. A line that can't be read exactly is refused by its number. It's never rounded or skipped.
+7. Every measurement in the file is judged, or the file is refused by a line's number. A line that
+   can't be read exactly is never rounded or skipped.
 8. A loop passes exactly when its error is within its own allowance, equal included. No approximate
    root ever tips a verdict.
 9. The sheet, the picture and the verdict always agree.
@@ -49,8 +50,9 @@
 - A measurement from a mark to itself, a name that's blank or has a control character, and a file
   with no measurements are refused. Empty lines are passed over, but count in line numbers. A line
   of only spaces or commas is refused.
-- A quoted cell may take several lines. But one that also has a number and a row's worth of commas
-  is refused, since that's what two ditto marks make of the measurements between them.
+- Stray quotes that aren't dittos, such as one left open and an inch mark, can swallow a measurement
+  too. So a row of several lines is also refused if a cell with a line break, or each of two lines,
+  has a number and as many commas as the header.
 - In the picture, routes and measurements read from left to right, even if their names are written
   right to left. The sheet adds nothing to a name.
 - With `--per-root-km`, a long loop can go around others. If a run is on more than two loops, not

@@ -21,6 +21,15 @@ decimals. Other columns are ignored, and a pair of marks may be measured any num
     Customs House,Church,6.6576
     Church,Rail Bridge,-3.8358
 
+A quoted note may take several lines. But CSV reads a ditto mark (`"`) as the start of such a note,
+which would swallow the measurements below it. So **a row that takes several lines is refused if it
+has a ditto, and two of its lines have two or more commas each.** A ditto is any quote that stands
+alone between commas or a line's ends, unless it closes a note at the start of a line. The refusal
+names the row's first line. To keep such a note, don't begin it with a comma or a line break, or end
+it with a comma.
+
+A file that's cut short inside its last number can't be told from a whole one.
+
 `--tolerance` is how many millimeters a loop may be out in either direction, 3.0 by default.
 
 `--per-root-km K` instead allows each loop K millimeters times the square root of its length in

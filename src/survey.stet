@@ -47,7 +47,8 @@ pub fn decode(bytes: [u8]) -> Str {
 pub fn parse(text: Str, needs_lengths: Bool = false) -> Survey {
   // A named reader would refuse other columns that share a heading.
   var rows = csv.reader(text, ',')
-  if not next_row(edit rows) { fail BadLine { line: rows.line, mistake: :missing_column } }
+  lines = text.lines()
+  if not next_row(edit rows, lines) { fail BadLine { line: rows.line, mistake: :missing_column } }
   width = rows.row.size
   from_column = column(rows, "from")
   to_column = column(rows, "to")
@@ -55,7 +56,7 @@ pub fn parse(text: Str, needs_lengths: Bool = false) -> Survey {
   length_column = if needs_lengths { column(rows, "length_km", :no_lengths) } else { none }
 
   var marks = Marks {}, runs = List<Run>()
-  while next_row(edit rows) {
+  while next_row(edit rows, lines) {
     line = rows.line
     if rows.row.size != width { fail csv.ParseError { line, kind: :wrong_cell_count } }
     from = marks.number(rows.row[from_column], line)
@@ -78,9 +79,24 @@ fn read_length(cell: Str, line: Size) -> Length {
   fail BadLine { line, mistake: :bad_length }
 }
 
-fn next_row(edit rows: csv.Reader) -> Bool {
-  if not rows.next() { return false }
-  if has_swallowed_a_row(rows.row) { fail BadLine { line: rows.line, mistake: :stray_quote } }
+// `lines` is all of the reader's text.
+fn next_row(edit rows: csv.Reader, lines: [Str]) -> Bool {
+  has_row = rows.next() catch e {
+    // The reader only stumbles at a later quote, but the mistake is where the dittos begin.
+    if has_run_on_ditto(lines[rows.line - 1..e.line]) {
+      fail BadLine { line: rows.line, mistake: :stray_quote }
+    }
+
+    fail e
+  }
+
+  if not has_row { return false }
+  last_line = rows.line + rows.row.sum(cell => cell.count("\n"))
+  written = lines[rows.line - 1..last_line]
+  if has_run_on_ditto(written) or has_swallowed_a_row(written, rows.row) {
+    fail BadLine { line: rows.line, mistake: :stray_quote }
+  }
+
   true
 }
 
@@ -95,14 +111,27 @@ fn column(rows: csv.Reader, name: Str, if_missing: Mistake = :missing_column) ->
     else fail BadLine { line: rows.line, mistake: if_missing }
 }
 
-// To CSV, two stray quotes in one column make a single cell of all that's between them. That's a
-// line break and at least a row's worth of cells, with a rise among them.
-fn has_swallowed_a_row(cells: [Text]) -> Bool {
-  cells.any(cell => {
-    cell.has('\n')
-      and cell.count(",") >= cells.size - 1
-      and cell.split_in(cell_ends).any(part => part.trim().to_float() is not none)
-  })
+// To CSV, a ditto opens a cell that takes in all that's before the next quote. These are the lines
+// that it has made into one row. A measurement has at least three cells, and a quote that begins a
+// later line only ends a note.
+fn has_run_on_ditto(lines: [Str]) -> Bool {
+  lines.count(line => line.count(",") >= 2) >= 2
+    and (has_ditto(lines[0]) or lines[1..].any(line => has_ditto(line.trim_prefix("\""))))
+}
+
+fn has_ditto(line: Str) -> Bool { line.split(',').any(part => part.trim() == "\"") }
+
+// Other stray quotes, such as one that's left open and an inch mark, do the same. In one column
+// they put a row's worth into one cell, and in several it only shows in the lines.
+fn has_swallowed_a_row(lines: [Str], cells: [Text]) -> Bool {
+  cells.any(cell => cell.has('\n') and is_a_rows_worth(cell, cells.size))
+    or (lines.size > 1 and lines.count(line => is_a_rows_worth(line, cells.size)) > 1)
+}
+
+// Whether there are commas enough for `width` cells, with a rise among them.
+fn is_a_rows_worth(text: Str, width: Size) -> Bool {
+  text.count(",") >= width - 1
+    and text.split_in(cell_ends).any(part => part.trim().to_float() is not none)
 }
 
 // A mark is shown as it was first spelled, and `numbers` finds it by how that looks.

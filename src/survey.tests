@@ -297,18 +297,25 @@ test "a file is refused or has all its measurements, whatever quotes its columns
   }
 }
 
+test "stray quotes are refused even if they leave both rises showing" {
+  text = """
+    from,note,note,to,note,note,rise_m,note,note
+    A,"windy,calm,B,pipe 6",calm,1.05,calm,"windy
+    A,calm,calm,B,calm,pipe 6",1.05,calm,calm
+    """
+
+  expect parse(text) fails BadLine { line: 2, mistake: :stray_quote }
+}
+
 test "real notes are read in any columns, however many lines they take" (seed: u64) {
   var rng = random.new(seed)
   headings = headings_with_notes(edit rng)
-  notes: List<Text> = [
-    "12",
-    "\"No 2, No 3\"",
-    "\"pipe 6\"\"\"",
-    "\"windy,\nsecond try\"",
-    "\"cold, wet, windy,\nand dark, too\"",
-    "\"second try\n\"",
-  ]
+  usual: List<Text> = ["\"pipe 6\"\"\"", "\"windy,\nsecond try\"", "\"second try\n\""]
 
+  // With both figures and many commas, two lines of a row could each be a measurement.
+  figures: List<Text> = ["12"]
+  commas: List<Text> = ["\"No 2, No 3\"", "\"cold, wet, windy,\nand dark, too\""]
+  notes = usual + each(figures, commas)
   rows = List.filled_by(4, _ => cells_under(headings, notes, edit rng).join(","))
   expect parse("{headings.join(",")}\n{rows.join("\n")}").runs.size == 4
 }
