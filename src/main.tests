@@ -38,6 +38,19 @@ test "measurements that came by standard input aren't replaced either" with scen
   })
 }
 
+test "nor is a survey of which only a part was piped in" with scenarios {
+  part = "from,to,rise_m\nQuay,Church,6.6576\nChurch,Bridge,-3.8358\nBridge,Quay,-2.8208\n"
+  whole = "{part}Quay,Gauge,-1.6423\n"
+  rows = "L1,ok,1.0,3.0,,2 3 4,Quay > Church > Bridge > Quay\n,dangling,,,,5,Quay > Gauge\n"
+  with_tool(() => {
+    scenarios.write_file("survey.csv", whole)
+    expect run_command("--sheet --out survey.csv", input: part)
+      == refusal(2, "--out would overwrite the measurements")
+    expect read_file("survey.csv") == whole
+    expect run_command("survey.csv --sheet").stdout == sheet_header + rows
+  })
+}
+
 test "however the measurements arrive, --out replaces a file unless it holds them" with scenarios {
   (file, input) = each(("in.csv", ""), ("./in.csv", ""), ("", triangle))
   same_size = triangle.replace("1", "2")
