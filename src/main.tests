@@ -1,4 +1,5 @@
 // These tests run the real main on a simulated machine.
+import random
 import server/scenarios { CommandResult, read_file, run_command }
 
 const triangle = "from,to,rise_m\nA,B,1.0000\nB,C,0.5000\nA,C,1.4960\n"
@@ -53,7 +54,7 @@ test "nor is a survey of which only a part was piped in" with scenarios {
 
 test "however the measurements arrive, --out replaces a file unless it holds them" with scenarios {
   (file, input) = each(("in.csv", ""), ("./in.csv", ""), ("", triangle))
-  same_size = triangle.replace("1", "2")
+  same_size = triangle.replace("from", "form")
   with_tool(() => {
     expect run_command("{file} -o {each("in.csv", "./in.csv")}", input: input).exit_code == 2
     expect read_file("in.csv") == triangle
@@ -61,6 +62,65 @@ test "however the measurements arrive, --out replaces a file unless it holds the
     scenarios.write_file("out.svg", each("", "<svg/>", same_size))
     expect run_command("{file} -o out.svg", input: input).exit_code == 0
     expect read_file("out.svg") == run_command("in.csv").stdout
+  })
+}
+
+// A header with these columns and perhaps others, in any order and spelling that the input's can
+// have.
+fn header_with(columns: [Str], edit rng: random.Rng) -> Text {
+  others: List<Text> = ["", "note", "\"Date,\nleveled\"", "\"from,to,rise_m\"", "x".repeat(70_000)]
+  var headings = List.filled_by(rng.below(3), _ => others[rng.below(others.size)])
+  for name in columns {
+    spellings: List<Text> = [name, " {name} ", "\"{name}\"", name.upper_ascii()]
+    headings.push(spellings[rng.below(spellings.size)])
+  }
+
+  rng.shuffle(edit headings)
+  starts: List<Text> = ["", "\u{feff}", "\n\r\n", "\u{feff}\n"]
+  starts[rng.below(starts.size)] + headings.join(",")
+}
+
+test "--out spares a file exactly when its header has the three columns" (seed: u64)
+    with scenarios {
+  var rng = random.new(seed)
+  rests: List<List<u8>> = [
+    [],
+    concat(["\r\nA,B,1\r\n"]),
+    concat(["\n\"A,B\n"]),
+    concat(["\nM", [0xf4], "le,B,1\n"]),
+    concat(["\nfrom,to,rise_m\nA,B,1\n"]),
+  ]
+
+  is_survey = rng.below(2) == 0
+  var columns: List<Str> = ["from", "to", "rise_m"]
+  if not is_survey { columns[rng.below(3)] = "rise" }
+  existing = concat([header_with(columns, edit rng), rests[rng.below(rests.size)]])
+  with_tool(() => {
+    scenarios.write_file("out", existing)
+    result = run_command("in.csv --sheet -o out")
+    if is_survey {
+      expect result == refusal(2, "--out would overwrite the measurements")
+      expect scenarios.read_file_bytes("out") == existing
+    } else {
+      expect result.exit_code == 0 and read_file("out") == run_command("in.csv").stdout
+    }
+  })
+}
+
+test "--out spares a survey whose header has a flaw of its own" with scenarios {
+  existing = each(
+    concat(["from,to,rise_m,to\nA,B,1,B\n"]),
+    concat(["from,to,rise_m,m", [0xe9], "t", [0xe9], "o\nA,B,1,\n"]),
+    concat(["from,to,rise_m,\"note\nA,B,1,\"\n"]),
+    concat(["\"from\",to,rise_m,\"note\nA,B,1,\n"]),
+    concat(["\nfrom,to,rise_m,pipe 6\"\nA,B,1,\n"]),
+    concat(["from,to,rise_m\rA,B,1\r"]),
+  )
+
+  with_tool(() => {
+    scenarios.write_file("out", existing)
+    expect run_command("in.csv -o out") == refusal(2, "--out would overwrite the measurements")
+    expect scenarios.read_file_bytes("out") == existing
   })
 }
 
