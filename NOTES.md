@@ -27,6 +27,7 @@
 9. The sheet, the picture and the verdict always agree.
 10. The suspects listed and the number left out always add up to the verdict's count.
 11. `--max-suspects` never changes a loop, a verdict, or which measurements are suspect.
+12. Saving a picture never destroys a file of measurements.
 
 ## Other rules
 - The shortest loops are those with the fewest runs. With `--per-root-km`, they're those with the
@@ -65,5 +66,6 @@
   or an arrowhead, and a leader keeps clear of other labels where there's room.
 - Where loops overlap, the smaller is shaded on top. An error is written in, or points to, a part of
   its loop that's left showing. If there's no such part with room, it's on the other loop's shading.
-- `--out` may not name the measurements' own file, or an exact copy, however they were read.
+- `--out` also spares a file whose header has the three columns but would be refused as input, as for
+  a repeated column, a stray quote or CR line ends. A file that it can't read is left, with exit 3.
 - The same input always gives the same picture.

@@ -37,8 +37,12 @@ kilometers, rounded down to a tenth. K is from 0.1 to 100, with at most one deci
 then needs a `length_km` above 0 and at most 50, with at most three decimals, and the shortest loops
 are chosen by that length. `--tolerance`, only if it's given too, is the least allowance.
 
+`--out` never replaces a file of measurements: an ordinary file whose header has the columns `from`,
+`to` and `rise_m`, even if its later lines are bad. Any other file is replaced.
+
 The exit code is 0 if the output was made, even with loops out of tolerance. It's 1 for a mistake
-in the measurements, 2 for a wrong option or an unreadable file, and 3 if the output can't be saved.
+in the measurements, 2 for a wrong option, an unreadable file or an `--out` that's refused, and 3 if
+the output can't be saved.
 
 ## The closure sheet
 `--sheet` prints CSV in place of the picture, which `--out` still saves. It has each loop, then each

@@ -46,11 +46,11 @@ fn tolerance_of(options: Options) -> Tolerance {
   }
 }
 
-table Trouble  | exit_code: u8 {
-  bad_input    | 1
-  unreadable   | 2
-  out_is_input | 2
-  output_lost  | 3
+table Trouble   | exit_code: u8 {
+  bad_input     | 1
+  unreadable    | 2
+  out_is_survey | 2
+  output_lost   | 3
 }
 
 data Failure { trouble: Trouble, message: Text }
@@ -72,26 +72,40 @@ fn parse_survey(input: [u8], needs_lengths: Bool) -> Survey {
   }
 }
 
-// Standard input has no name to compare, so a file is also known by what it holds.
-fn would_overwrite_input(options: Options, input: [u8]) -> Bool {
-  out = options.out?.path() else return false
-  if options.file is some(file) and io.is_same_file(file.path(), out) { return true }
-  existing = io.stat(out) else return false
-  existing.kind is :file and existing.size == input.size and io.read(out) == input
-}
-
-fn save(options: Options, input: [u8], svg: Str) {
-  if would_overwrite_input(options, input) {
-    fail Failure { trouble: :out_is_input, message: "--out would overwrite the measurements" }
+// The start of a file, as far as the end of its first row. The rest may be huge, or not text.
+fn read_first_row(path: Path) -> Text {
+  var file = io.reader(path), row = "", quotes = 0
+  while file.read_line() is some(bytes) {
+    line = bytes.utf8_lossy()
+    row.add("{line}\n")
+    quotes += line.count("\"")
+    if quotes % 2 == 0 and not line.is_empty() { break }
   }
 
-  io.save_or_print(options.out?.path(), add => add(svg))
+  row
+}
+
+// Only an ordinary file is looked into, since reading a pipe or a terminal would wait.
+fn holds_measurements(out: Path?, input: Path?) -> Bool {
+  path = out else return false
+  if input is some(file) and io.is_same_file(file, path) { return true }
+  existing = io.stat(path) else return false
+  existing.kind is :file and existing.size > 0 and survey.has_header(read_first_row(path))
+}
+
+fn save(options: Options, svg: Str) {
+  out = options.out?.path()
+  if holds_measurements(out, options.file?.path()) {
+    fail Failure { trouble: :out_is_survey, message: "--out would overwrite the measurements" }
+  }
+
+  io.save_or_print(out, add => add(svg))
 }
 
 // The sheet is last, so that a command that fails prints none.
-fn write(options: Options, input: [u8], measured: Survey, found: Findings) {
+fn write(options: Options, measured: Survey, found: Findings) {
   if options.out is not none or not options.sheet {
-    save(options, input, picture.svg(measured, found, options.max_suspects))
+    save(options, picture.svg(measured, found, options.max_suspects))
   }
 
   if options.sheet {
@@ -100,11 +114,15 @@ fn write(options: Options, input: [u8], measured: Survey, found: Findings) {
 }
 
 fn run(options: Options) {
+  // The only file that's ever changed is one that was just found to hold no measurements.
+  claim before io.save_or_print(saved, _) { last holds_measurements(saved, _) returned false }
+  claim never uses files except [files.read, io.save_or_print]
+
   input = read_input(options.file)
   tolerance = tolerance_of(options)
   measured = parse_survey(input, tolerance.needs_lengths())
   found = findings.examine(measured, tolerance)
-  write(options, input, measured, found) catch io.Error(e) {
+  write(options, measured, found) catch io.Error(e) {
     fail Failure { trouble: :output_lost, message: "{e}" }
   }
 

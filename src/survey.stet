@@ -34,6 +34,7 @@ pub table Mistake | message: Str {
 pub data BadLine { line: Size, mistake: Mistake }
 
 const cell_ends = ascii_set(",\n")
+const line_ends = ascii_set("\r\n")
 
 pub fn decode(bytes: [u8]) -> Str {
   if bytes.utf8() is some(text) { return text }
@@ -102,13 +103,28 @@ fn next_row(edit rows: csv.Reader, lines: [Str]) -> Bool {
 
 // The reader has to be at the header.
 fn column(rows: csv.Reader, name: Str, if_missing: Mistake = :missing_column) -> Size {
-  headings = rows.row.map(cell => cell.trim().lower_ascii())
+  headings = rows.row.map(cell => heading_of(cell))
   if headings.count(heading => heading == name) > 1 {
     fail csv.ParseError { line: rows.line, kind: :duplicate_column }
   }
 
   headings.find_where(heading => heading == name)
     else fail BadLine { line: rows.line, mistake: if_missing }
+}
+
+fn heading_of(cell: Str) -> Text { cell.trim().lower_ascii() }
+
+// Whether the first row names the columns from, to and rise_m, whatever else is wrong with the
+// text. If that row isn't even CSV, its first line is split at the commas.
+pub fn has_header(text: Str) -> Bool {
+  var rows = csv.reader(text, ',')
+  cells = if rows.next() catch _ { false } {
+    rows.row
+  } else {
+    text.trim_start().split_in(line_ends)[0].replace("\"", "").split(',').map(cell => "{cell}")
+  }
+
+  ["from", "to", "rise_m"].all(name => cells.any(cell => heading_of(cell) == name))
 }
 
 // To CSV, a ditto opens a cell that takes in all that's before the next quote. These are the lines
