@@ -378,6 +378,16 @@ test "without --per-root-km, the lengths are neither read nor shown" with scenar
   expect_sheet("", measurements, rows)
 }
 
+test "a name keeps the very characters of its first spelling" with scenarios {
+  input =
+    "from,to,rise_m\n\u{fa19}\u{6238}, Cafe\u{301} ,1.0000\nCaf\u{e9},\u{795e}\u{6238},-1.0010\n"
+  route = "\u{fa19}\u{6238} > Cafe\u{301} > \u{fa19}\u{6238}"
+  with_tool(() => {
+    expect run_command("--sheet", input: input).stdout
+      == "{sheet_header}L1,ok,-1.0,3.0,,2 3,{route}\n"
+  })
+}
+
 const pier = "from,to,rise_m\nQuay,Church,6.6590\nChurch,Bridge,-3.8364\nBridge,Quay,-2.8216\n"
   + "Quay,Pier,1.1443\nPier,Church,5.5113\nPier,Bridge,1.6763\nPier,Gauge,-1.6423\n"
 
