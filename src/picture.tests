@@ -1,5 +1,7 @@
 import random
+import unicode
 import ./model
+import ./sheet
 import ./viewer
 
 // The page has the heading, the chart and the lists, in that order.
@@ -155,7 +157,49 @@ test "arrows and rises stay in order, whichever way the names are written" (seed
   }
 }
 
-test "the style sheet dots dangling runs, colors suspects yellow and failing loops red" {
+// Normalizing a name, or tidying its spaces, would change most of these.
+const name_parts: List<Text> = [
+  "Quay",
+  "\u{e9}",
+  "e\u{301}",
+  "q\u{307}\u{323}",
+  "\u{fa19}",
+  "\u{212b}",
+  "\u{1112}\u{1161}\u{11ab}",
+  "\u{fb01}",
+  "\u{ff21}",
+  "\u{200b}",
+  " ",
+  "  ",
+  "\u{a0}",
+  "\u{2000}",
+  "\u{3000}",
+]
+
+test "the sheet and the picture have each name just as it was first spelled" (seed: u64) {
+  var rng = random.new(seed)
+  [first, second] = List.filled_by(2, at => {
+    "M{List.filled_by(rng.below(20), _ => name_parts[rng.below(name_parts.size)]).join("")}{at}"
+  }) else panic("there are two")
+
+  measured = survey.parse(
+    "from,to,rise_m\n {first}\u{a0},{second} ,1\n{unicode.nfc(second)},{unicode.nfd(first)},0"
+  )
+  found = findings.examine(measured, :flat(3))
+  expect sheet.csv(measured, found).contains(",{first} > {second} > {first}\n")
+
+  picture = svg(measured, found)
+  seen = viewer.chart(picture)
+  expect seen.names.map(name => name.text) == [first, second]
+  expect seen.runs[1].title == "line 3: {second} → {first}, 0.0000 m"
+
+  // The end of a line in the lists stands for one space.
+  lists = viewer.listed(picture).join(" ")
+  expect lists.contains(" line 3: {second} → {first}, 0.0000 m ")
+  expect lists.contains(" {first} → {second} → {first} ")
+}
+
+test "the style sheet dots dangling runs, colors suspects and failing loops, and keeps spaces" {
   measured = model.survey_from("A,B,0")
   picture = svg(measured, findings.examine(measured, :flat(0)))
   (selector, wanted) = each(
@@ -165,6 +209,7 @@ test "the style sheet dots dangling runs, colors suspects yellow and failing loo
     (".tag.failing rect", "fill: #b3261e"),
     (".loop", "fill-rule: evenodd"),
     (".name", "text-anchor: middle"),
+    ("text", "white-space: pre"),
   )
 
   (_, some(rule)) = picture.cut_text("  {selector} \{") else panic("there's no such rule")
