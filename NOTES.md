@@ -1,11 +1,9 @@
 # Notes
 
 ## Open questions
-- **What should `--max-suspects N` do when N falls inside a group?** Listing exactly the first N
-  would split suspects that the loops can't tell apart, against SPEC.md and rule 5. So the list stops
-  before that group, and has fewer than N. If the first group is larger than N, as when a lone loop
-  of more than N runs fails, it has only the number left out. The alternative is to finish the
-  group, and list more than N.
+- **Should a name with U+FFFE or U+FFFF be refused?** They aren't characters, and SVG can't hold
+  them, so the picture has U+FFFD in their place, against rule 13. The sheet has them as spelled.
+  They're accepted, since the owner hasn't asked for more names to be refused.
 
 ## Rules that must always hold
 1. A loop's error is the exact sum of its measurements, in whole tenths of a millimeter, with the
@@ -28,6 +26,7 @@
 10. The suspects listed and the number left out always add up to the verdict's count.
 11. `--max-suspects` never changes a loop, a verdict, or which measurements are suspect.
 12. Saving a picture never destroys a file of measurements.
+13. A mark's name comes out as it was first spelled.
 
 ## Other rules
 - The shortest loops are those with the fewest runs. With `--per-root-km`, they're those with the
@@ -46,8 +45,8 @@
 - With `--sheet` and `--out`, the picture is saved first, so that a failed save prints no sheet.
 - The only link between two groups of loops is dangling too, since nothing checks it.
 - Names that differ only in invisible characters, in the kind or number of spaces between words or
-  at the ends, or in how an accent is encoded are one mark. It's shown as it was first spelled.
-  Case matters: BM1 isn't bm1.
+  at the ends, or in how an accent is encoded are one mark. Case matters: BM1 isn't bm1.
+- In the picture's lists, a line can end in place of a plain space inside a name.
 - A measurement from a mark to itself, a name that's blank or has a control character, and a file
   with no measurements are refused. Empty lines are passed over, but count in line numbers. A line
   of only spaces or commas is refused.

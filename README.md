@@ -30,6 +30,11 @@ it with a comma.
 
 A file that's cut short inside its last number can't be told from a whole one.
 
+The sheet and the picture have the very characters of a mark's first spelling, less any spaces at
+its ends. The only exceptions are U+FFFE and U+FFFF, which SVG can't hold, and the picture has as
+U+FFFD. A name with a control character is refused, and invisible marks of writing direction, such
+as U+200F, count as control characters.
+
 `--tolerance` is how many millimeters a loop may be out in either direction, 3.0 by default.
 
 `--per-root-km K` instead allows each loop K millimeters times the square root of its length in
@@ -56,8 +61,8 @@ are empty without `--per-root-km`.
     S1,suspect,,,0.020,6,Gauge > Quay
     ,dangling,,,0.005,7,Gauge > Staff
 
-Names are written exactly as they're spelled. Beware that a spreadsheet may take a route that begins
-with `=`, `+`, `-` or `@` for a formula, so import that column as text.
+Beware that a spreadsheet may take a route that begins with `=`, `+`, `-` or `@` for a formula, so
+import that column as text.
 
 ## A shorter list of suspects
 `--max-suspects N`, from 1 to 1000, lists at most the first N suspect measurements, in the sheet and
@@ -67,8 +72,8 @@ beside the chart. If any are left out, the list ends with how many:
     ,unlisted,,,,,2 more suspects
 
 Suspects that share a badge are never split up, so the list stops before a group that doesn't fit.
-It can therefore have fewer than N, or none if S1 alone has more than N. The chart still highlights
-and badges every suspect, and the verdict counts them all.
+It can therefore have fewer than N, and has only the count if S1 alone has more than N. The chart
+still highlights and badges every suspect, and the verdict counts them all.
 
 ## Reading the picture
 Loops are numbered from L1, which has the most runs, and those out of tolerance are red. The list

@@ -1,7 +1,6 @@
 // The text around the chart: the verdict and key above it, and the lists beside it.
 import markup
 import vectors { vec2 }
-import unicode/wrapping
 import ./annotations
 import ./chart
 import ./drawing { Drawing, px }
@@ -159,10 +158,27 @@ fn Column.closure(edit self, survey: Survey, findings: Findings, index: Size) {
 }
 
 fn Column.paragraph(edit self, left: F64, style: Style, text: Str) {
-  for line in wrapping.at_spaces(text, list_width - left, part => width_of(part, style)) {
+  for line in wrapped(text, style, list_width - left) {
     write(edit @page, vec2(@x + left, @y), style, line)
     @y += line_height * style.scale
   }
+}
+
+// Each break takes the place of one plain space. unicode/wrapping would also tidy the other spaces,
+// and so respell a name.
+fn wrapped(text: Str, style: Style, max_width: F64) -> List<Text> {
+  var lines = List<Text>(), room = 0.0
+  for word in text.split(' ') {
+    room -= width_of(" {word}", style)
+    if room >= 0.0 {
+      lines[lines.size - 1].add(" {word}")
+    } else {
+      lines.push(word)
+      room = max_width - width_of(word, style)
+    }
+  }
+
+  lines
 }
 
 fn width_of(text: Str, style: Style) -> F64 { labels.text_width(text) * style.scale }

@@ -1,5 +1,6 @@
 <style>
   svg { font: 12px Arial, 'Liberation Sans', Helvetica, sans-serif; fill: #1c3144 }
+  text { white-space: pre }
   .paper { fill: #fcfaf4 }
   .loop { fill: #dfecea; fill-rule: evenodd }
   .loop.failing { fill: #f8d3c9 }

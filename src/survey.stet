@@ -154,7 +154,7 @@ fn is_a_rows_worth(text: Str, width: Size) -> Bool {
 data Marks { names: List<Text> = [], numbers: Map<Text, Size> = Map() }
 
 fn Marks.number(edit self, cell: Str, line: Size) -> Size {
-  name = unicode.nfc(unicode.trim(cell))
+  name = unicode.trim(cell)
   if name.chars.any(c => c.is_unsafe_to_print()) { fail BadLine { line, mistake: :unprintable } }
   key = appearance(name)
   if key.is_empty() { fail BadLine { line, mistake: :blank_name } }
