@@ -67,6 +67,13 @@ fn Scene.expect_no_run_hidden(self) {
   }
 }
 
+// A dot's radius is 7 pixels with its rim, and a highlight reaches 6 to each side of its run.
+fn Scene.expect_runs_clear_of_other_marks(self) {
+  for drawn in @seen.runs {
+    expect @seen.dots.count(dot => approach(drawn.trace, dot).gap < 13.0) == 2
+  }
+}
+
 // An arrowhead's tip is the corner that's on the line.
 fn Scene.expect_arrows_point_as_measured(self) {
   for drawn in @seen.runs {
@@ -342,4 +349,17 @@ test "errors don't cover each other when every pair of 12 marks is measured" {
   }
 
   scene_of(model.survey_from(rows.join(" ")), 3).expect_no_label_covered()
+}
+
+// A gauge with runs to M0 and on, each of which has a run to the next.
+fn fan(spokes: Size) -> Survey {
+  model.survey_from(List.filled_by(spokes, at => "Gauge,M{at},0 M{at},M{at + 1},0").join(" "))
+}
+
+const town = "AB CD EF GH GI GJ FK LM EJ HG BF JN OL FA PG AQ RA BR JE ES AF LC ML MO GI CO LE EL "
+  + "OD ET TN NT SP"
+
+test "no run seems to tie a town's dangling part to a loop, or a gauge's marks to each other" {
+  rows = town.words().map(pair => "{pair[..1]},{pair[1..]},0")
+  scene_of(each(model.survey_from(rows.join(" ")), fan(40)), 30).expect_runs_clear_of_other_marks()
 }
