@@ -225,6 +225,7 @@ fn Scene.expect_no_leader_through_a_label(self) {
 fn Scene.expect_all_in_place(self) {
   @expect_runs_join_their_marks()
   @expect_no_run_hidden()
+  @expect_runs_clear_of_other_marks()
   @expect_arrows_point_as_measured()
   @expect_only_suspects_highlighted()
   @expect_loops_shaded_by_verdict()
@@ -362,4 +363,21 @@ const town = "AB CD EF GH GI GJ FK LM EJ HG BF JN OL FA PG AQ RA BR JE ES AF LC 
 test "no run seems to tie a town's dangling part to a loop, or a gauge's marks to each other" {
   rows = town.words().map(pair => "{pair[..1]},{pair[1..]},0")
   scene_of(each(model.survey_from(rows.join(" ")), fan(40)), 30).expect_runs_clear_of_other_marks()
+}
+
+// The chart without its writing, which is much quicker to make.
+fn bare_scene_of(measured: Survey) -> Scene {
+  found = findings.examine(measured, :flat(3))
+  drawn = draw(measured, found, layout.arrange(measured, found))
+  svg = "<g transform='translate(0 0)'></g>{drawn.at(vec2(0.0, 0.0)).xml()}"
+  Scene { measured, found, seen: viewer.chart(svg) }
+}
+
+test "every run keeps clear of the other marks, in a dense survey or at a busy mark" (seed: u64) {
+  set_time_limit(300s)
+  size = Int(seed % 30)
+  traverse = model.survey_from(model.traverse_rows(seed, 8 + size / 2, 20 + size).join(" "))
+  for measured in [model.tangle(seed, 10 + size, 40 + 2 * size), traverse, fan(30 + size)] {
+    bare_scene_of(measured).expect_runs_clear_of_other_marks()
+  }
 }
