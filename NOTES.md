@@ -60,6 +60,9 @@
   L1 may then not be the loop that's laid out first.
 - Loops that hang from one mark are drawn side by side, where there's room. They're narrowed to
   petals if circles wouldn't fit.
+- A run keeps 14 pixels from the center of every mark that it doesn't join, within README.md's
+  limits. It's bent to do so, and a cramped network is enlarged, so the largest loop may not stay
+  an exact circle.
 - A name is nearer to its own mark than to any other, or else has a leader to it. A badge is on its
   run, and has a leader only if the run has no room. No name, error or badge covers another, a mark
   or an arrowhead, and a leader keeps clear of other labels where there's room.

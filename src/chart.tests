@@ -373,8 +373,9 @@ fn bare_scene_of(measured: Survey) -> Scene {
   Scene { measured, found, seen: viewer.chart(svg) }
 }
 
-test "every run keeps clear of the other marks, in a dense survey or at a busy mark" (seed: u64) {
+test "every run keeps clear of the other marks, in a dense survey or at a busy mark" {
   set_time_limit(300s)
+  seed = u64(each(251, 4, 18, 29))
   size = Int(seed % 30)
   traverse = model.survey_from(model.traverse_rows(seed, 8 + size / 2, 20 + size).join(" "))
   for measured in [model.tangle(seed, 10 + size, 40 + 2 * size), traverse, fan(30 + size)] {

@@ -44,6 +44,18 @@ pub fn Arc.points(self, spacing: F64) -> List<Point> {
   List.filled_by(pieces + 1, at => @at(F64(at) / F64(pieces)))
 }
 
+pub fn Arc.distance_to(self, point: Point) -> F64 {
+  if @is_straight() { return Segment { from: @from, to: @to }.distance_to(point) }
+  across = (@to - @from).perpendicular().scale(0.5 * @bend.sign())
+  center = @from.mix(@to, 0.5) - across.scale(1.0 / @bend.abs().tan())
+  (outward, radius) = (point - center, distance(center, @from))
+
+  // The arc is the part of its circle that's on one side of its chord.
+  nearest = center + outward.normalize_or_zero().scale(radius)
+  if (nearest - @from).dot(across) > 0.0 { return (outward.length() - radius).abs() }
+  min(distance(@from, point), distance(@to, point))
+}
+
 pub data Segment { from: Point, to: Point }
 
 pub fn Segment.distance_to(self, point: Point) -> F64 {

@@ -18,6 +18,13 @@ test "a reversed arc passes through the same points" {
   expect distance(arc.at(1.0), arc.to) < 1e-9
 }
 
+test "an arc is as far from a spot as its nearest point is" (x: i8, y: i8, bend: i8) {
+  arc = Arc { from: vec2(-30.0, 4.0), to: vec2(20.0, -9.0), bend: F64(bend) / 44.0 }
+  spot = vec2(F64(x), F64(y))
+  nearest = arc.points(0.5).min_by(point => distance(point, spot)) else panic("it has points")
+  expect (arc.distance_to(spot) - distance(nearest, spot)).abs() <= 0.25
+}
+
 test "segments are measured and crossed only between their ends" {
   floor = segment(0.0, 0.0, 10.0, 0.0)
   expect floor.distance_to(vec2(5.0, 2.0)) == 2.0 and floor.distance_to(vec2(13.0, 4.0)) == 5.0

@@ -5,6 +5,7 @@ import ./findings { Findings }
 import ./geometry { Arc, Point, Rect }
 import ./loops { Step }
 import ./sketch { Sketch }
+import ./spacing
 import ./survey { Run, Survey }
 
 // The room around each network for its labels.
@@ -150,13 +151,14 @@ fn Network.next_loop(self, findings: Findings) -> Size? {
   (try best).5
 }
 
-// Turns each network to lie flat, enlarges it if it's cramped, and sets them out in rows.
+// Makes room in each network if it's cramped, turns it to lie flat, and sets them out in rows.
 fn Layout.pack(edit self, networks: [Network], findings: Findings) {
   var areas = List<Rect>()
   for network in networks {
+    @make_room(network, findings)
     points = network.marks.map(mark => @marks[mark])
       + geometry.outline(network.runs.map(run => @arcs[run]))
-    turn = flattest_turn(points).scale(@zoom(network, findings))
+    turn = flattest_turn(points)
     @move(network, point => point.rotate(turn))
     areas.push(Rect.around(points.map(point => point.rotate(turn))).grown(network_margin))
   }
@@ -172,6 +174,15 @@ fn Layout.pack(edit self, networks: [Network], findings: Findings) {
     corner.x += size.x
     bottom = max(bottom, corner.y + size.y)
   }
+}
+
+fn Layout.make_room(edit self, network: Network, findings: Findings) {
+  zoom = @zoom(network, findings)
+  @move(network, point => point.scale(zoom))
+  runs = network.runs.keys()
+  spaced = spacing.spread(runs.map(run => @arcs[run]))
+  for at, run in runs { @arcs[run] = spaced.arcs[at] }
+  @move(network, point => point.scale(spaced.zoom))
 }
 
 // Enlarges a network whose shortest run or narrowest loop has no room for a label, up to a point.

@@ -1,0 +1,22 @@
+import vectors { vec2 }
+
+const floor = Arc { from: vec2(0.0, 0.0), to: vec2(200.0, 0.0), bend: 0.0 }
+
+// A straight run that hangs down from this spot.
+fn hanging(x: F64, y: F64) -> Arc { Arc { from: vec2(x, y), to: vec2(x, y + 150.0), bend: 0.0 } }
+
+test "a network that has room is left as it is" {
+  arcs = [floor, hanging(0.0, 0.0), hanging(100.0, 20.0)]
+  expect spread(arcs) == Spaced { arcs, zoom: 1.0 }
+}
+
+test "a run is bent just clear of a mark, on the side where it already is" {
+  spaced = spread([floor, hanging(100.0, 6.0)])
+  expect spaced.zoom == 1.0 and spaced.arcs[1] == hanging(100.0, 6.0)
+  expect -9.0 < spaced.arcs[0].at(0.5).y <= -8.0
+}
+
+test "a network is enlarged where no bend would do" {
+  spaced = spread([floor, hanging(0.0, 10.0)])
+  expect 1.4 <= spaced.zoom < 1.5
+}
