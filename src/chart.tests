@@ -74,6 +74,17 @@ fn Scene.expect_runs_clear_of_other_marks(self) {
   }
 }
 
+// A highlight reaches 6 pixels to each side of its run, and a stroke is up to 2.6 wide. So this
+// leaves a gap on either side, whichever of the two is suspect.
+fn Scene.expect_repeats_apart(self) {
+  pairs = @measured.runs.map(run => (min(run.from, run.to), max(run.from, run.to)))
+  for at, pair in pairs {
+    if pairs.count(other => other == pair) == 1 { continue }
+    middle = viewer.middle_of(@drawn(at).trace)
+    expect @seen.runs.count(other => approach(other.trace, middle).gap < 8.5) == 1
+  }
+}
+
 // An arrowhead's tip is the corner that's on the line.
 fn Scene.expect_arrows_point_as_measured(self) {
   for drawn in @seen.runs {
@@ -381,4 +392,17 @@ test "every run keeps clear of the other marks, in a dense survey or at a busy m
   for measured in [model.tangle(seed, 10 + size, 40 + 2 * size), traverse, fan(30 + size)] {
     bare_scene_of(measured).expect_runs_clear_of_other_marks()
   }
+}
+
+test "five marks that are leveled monthly have a stroke for each month, and one highlighted" {
+  set_time_limit(300s)
+  rows = List.filled_by(each(12, 20), month => {
+    "A,B,1 B,C,1 C,D,1 D,A,-3 A,Gauge,{if month == 10 { "1.02" } else { "1" }}"
+  })
+
+  scene = scene_of(model.survey_from(rows.join(" ")), 30)
+  expect scene.found.suspects == [[54]] and scene.measured.runs[54].line == 56
+  scene.expect_repeats_apart()
+  scene.expect_runs_clear_of_other_marks()
+  scene.expect_only_suspects_highlighted()
 }

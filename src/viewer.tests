@@ -237,6 +237,19 @@ pub fn Badge.spot(self) -> Spot {
 
 pub fn end_of(trace: [Spot]) -> Spot { trace[trace.size - 1] }
 
+// The spot that's halfway along a line.
+pub fn middle_of(trace: [Spot]) -> Spot {
+  var left = 0.0
+  for at in 1..trace.size { left += distance(trace[at - 1], trace[at]) / 2.0 }
+  for at in 1..trace.size {
+    piece = distance(trace[at - 1], trace[at])
+    if piece >= left { return trace[at - 1].mix(trace[at], left / piece) }
+    left -= piece
+  }
+
+  panic("half of a line is shorter than all of it")
+}
+
 // How far a spot is from a line, and the way that the line is heading where it's nearest.
 pub data Approach { gap: F64, heading: Spot }
 
