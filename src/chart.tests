@@ -236,6 +236,7 @@ fn Scene.expect_no_leader_through_a_label(self) {
 fn Scene.expect_all_in_place(self) {
   @expect_runs_join_their_marks()
   @expect_no_run_hidden()
+  @expect_repeats_apart()
   @expect_runs_clear_of_other_marks()
   @expect_arrows_point_as_measured()
   @expect_only_suspects_highlighted()
@@ -384,13 +385,15 @@ fn bare_scene_of(measured: Survey) -> Scene {
   Scene { measured, found, seen: viewer.chart(svg) }
 }
 
-test "every run keeps clear of the other marks, in a dense survey or at a busy mark" {
+test "runs keep clear of other marks and of repeats, in a dense survey or at a busy mark" {
   set_time_limit(300s)
   seed = u64(each(251, 4, 18, 29))
   size = Int(seed % 30)
   traverse = model.survey_from(model.traverse_rows(seed, 8 + size / 2, 20 + size).join(" "))
   for measured in [model.tangle(seed, 10 + size, 40 + 2 * size), traverse, fan(30 + size)] {
-    bare_scene_of(measured).expect_runs_clear_of_other_marks()
+    scene = bare_scene_of(measured)
+    scene.expect_runs_clear_of_other_marks()
+    scene.expect_repeats_apart()
   }
 }
 
@@ -405,4 +408,17 @@ test "five marks that are leveled monthly have a stroke for each month, and one 
   scene.expect_repeats_apart()
   scene.expect_runs_clear_of_other_marks()
   scene.expect_only_suspects_highlighted()
+}
+
+test "the repeats are apart in any small network that's leveled again and again" {
+  set_time_limit(300s)
+  seed = each(0..8)
+  once = model.tangle(u64(seed), 2 + seed, 1 + seed)
+  runs = List.filled_by(once.runs.size * (10 + 60 / once.runs.size), at => {
+    survey.Run { ..once.runs[at % once.runs.size], line: at + 2 }
+  })
+
+  scene = bare_scene_of(Survey { ..once, runs })
+  scene.expect_repeats_apart()
+  scene.expect_runs_clear_of_other_marks()
 }
