@@ -60,8 +60,9 @@
   L1 may then not be the loop that's laid out first.
 - Loops that hang from one mark are drawn side by side, where there's room. They're narrowed to
   petals if circles wouldn't fit.
-- A run keeps 14 pixels from the center of every mark that it doesn't join, within README.md's
-  limits. It's bent to do so, and a cramped network is enlarged, so the largest loop may not stay
+- A run keeps 14 pixels from the center of every mark that it doesn't join, and 10 from the middle
+  of every other run that's a repeat, within README.md's limits. With no room for both, the marks
+  come first. Runs are bent and the network is enlarged for this, so the largest loop may not stay
   an exact circle.
 - A name is nearer to its own mark than to any other, or else has a leader to it. A badge is on its
   run, and has a leader only if the run has no room. No name, error or badge covers another, a mark

@@ -1,9 +1,13 @@
 // Makes room in a finished network, where a run would otherwise be misread. The sketch only weighs
 // that against other flaws, and can't move a run out of the way of what's drawn later.
+import math { pi }
 import ./geometry { Arc, Cell, Point, Rect, cell_of }
 
 // From a run to the center of a mark that it doesn't join. Even its highlight then misses the dot.
 const mark_gap = 14.0
+
+// From a run to the middle of a repeat. Either can then be highlighted and leave a gap.
+const repeat_gap = 10.0
 
 // A run that's in the way is bent, and if that isn't enough, the network is enlarged too. Each
 // round has a zoom, and the most that a bend may change.
@@ -12,10 +16,10 @@ const rounds = [
   (1.2, 0.4),
   (1.45, 0.8),
   (1.75, 1.6),
-  (2.1, 3.2),
-  (2.5, 3.2),
-  (3.0, 3.2),
-  (4.0, 3.2),
+  (2.1, pi),
+  (2.5, pi),
+  (3.0, pi),
+  (4.0, pi),
 ]
 
 const steps_per_round = 32
@@ -37,36 +41,66 @@ pub fn spread(arcs: [Arc]) -> Spaced {
   for arc in arcs { total_length += arc.length() }
   for (zoom, swing) in rounds {
     if zoom * total_length <= max_total_length { room.zoom = zoom }
-    var stuck = List<Size>()
-    for run in cramped {
-      if room.nearest_clear(run, swing) is some(arc) {
-        room.arcs[run] = arc
-      } else {
-        stuck.push(run)
-      }
-    }
-
-    if stuck.is_empty() { break }
-    cramped = stuck
+    cramped = room.clear(cramped, swing)
+    if cramped.is_empty() { break }
   }
 
+  // With no room for both, a false tie is worse than a repeat that's hard to see.
+  (room.repeats, room.middles) = (Set(), Map())
+  _ = room.clear(cramped, pi)
   Spaced { arcs: room.arcs, zoom: room.zoom }
 }
 
-// Each cell lists the marks that could be too near an arc with one of its points there.
-data Room { arcs: List<Arc>, marks: Map<Cell, List<Point>> = Map(), zoom: F64 = 1.0 }
+// Runs are positions in `arcs`. A run stays listed in the cells that it has been bent away from.
+data Room {
+  arcs: List<Arc>,
+  repeats: Set<Size>,
+  zoom: F64 = 1.0,
+
+  // The marks, and the repeats' middles, by their `cells_around`.
+  marks: Map<Cell, List<Point>> = Map(),
+  middles: Map<Cell, List<Size>> = Map(),
+
+  // The runs, by their `cells_along`.
+  lines: Map<Cell, List<Size>> = Map(),
+}
 
 fn Room.new(arcs: [Arc]) -> Room {
-  var room = Room { arcs: copy arcs }
-  for mark in arcs.flat_map(arc => [arc.from, arc.to]) {
-    for cell in cells_around(mark) { _ = room.marks.get_or_insert(cell, []).push_unique(mark) }
+  var room = Room { arcs: copy arcs, repeats: repeats_among(arcs) }
+  for run, arc in arcs {
+    room.put(run, arc)
+    for mark in [arc.from, arc.to] {
+      for cell in cells_around(mark) { _ = room.marks.get_or_insert(cell, []).push_unique(mark) }
+    }
   }
 
   room
 }
 
+// The runs that join the same two marks as another.
+fn repeats_among(arcs: [Arc]) -> Set<Size> {
+  var first = Map<List<u64>, Size>(), repeats = Set<Size>()
+  for run, arc in arcs {
+    ends = [arc.from, arc.to].sorted_by(end => (end.x, end.y))
+    other = first.get_or_insert(ends.flat_map(end => [end.x.bits(), end.y.bits()]), run)
+    if other != run { repeats.extend([other, run]) }
+  }
+
+  repeats
+}
+
+fn Room.put(edit self, run: Size, arc: Arc) {
+  @arcs[run] = arc
+  if @repeats.is_empty() { return }
+  for cell in cells_along(arc) { @lines.get_or_insert(cell, []).push(run) }
+  if not @repeats.has(run) { return }
+  for cell in cells_around(arc.at(0.5)) { @middles.get_or_insert(cell, []).push(run) }
+}
+
 fn cells_along(arc: Arc) -> List<Cell> {
-  arc.points(cell_size).map(point => cell_of(point, cell_size))
+  var cells = arc.points(cell_size).map(point => cell_of(point, cell_size))
+  cells.dedup()
+  cells
 }
 
 // An arc that comes within a gap of the spot has one of these among its own cells.
@@ -74,25 +108,51 @@ fn cells_around(spot: Point) -> List<Cell> {
   Rect.around([spot]).grown(mark_gap + cell_size / 2.0).cells(cell_size)
 }
 
-// The run as it is if that's clear, or else with the least change to its bend.
+// Returns the runs that are still cramped. A run only moves to where it's in nobody's way, so one
+// that's clear stays clear.
+fn Room.clear(edit self, runs: [Size], swing: F64) -> List<Size> {
+  var stuck = List<Size>()
+  for run in runs {
+    if @is_clear(run, @arcs[run]) { continue }
+    if @nearest_clear(run, swing) is some(arc) { @put(run, arc) } else { stuck.push(run) }
+  }
+
+  stuck
+}
+
 fn Room.nearest_clear(self, run: Size, swing: F64) -> Arc? {
   arc = @arcs[run]
-  if @is_clear(arc) { return arc }
   for step in 1..=steps_per_round {
     for side in [1.0, -1.0] {
       bent = Arc { ..arc, bend: arc.bend + side * swing * F64(step) / F64(steps_per_round) }
-      if bent.bend.abs() <= max_bend and @is_clear(bent) { return bent }
+      if bent.bend.abs() <= max_bend and @is_clear(run, bent) { return bent }
     }
   }
 
   none
 }
 
-fn Room.is_clear(self, arc: Arc) -> Bool {
-  cells_along(arc).all(cell => {
-    marks = @marks.get(cell) else return true
-    marks.all(
-      mark => mark == arc.from or mark == arc.to or @zoom * arc.distance_to(mark) >= mark_gap
-    )
+// Whether the run could be drawn as this arc.
+fn Room.is_clear(self, run: Size, arc: Arc) -> Bool {
+  (not @repeats.has(run) or @is_alone_at(run, arc.at(0.5)))
+    and cells_along(arc).all(cell => @misses_marks(arc, cell) and @misses_middles(run, arc, cell))
+}
+
+fn Room.is_alone_at(self, run: Size, middle: Point) -> Bool {
+  cells_around(middle).all(cell => {
+    others = @lines.get(cell) else return true
+    others.all(other => other == run or @gap(@arcs[other], middle) >= repeat_gap)
   })
 }
+
+fn Room.misses_marks(self, arc: Arc, cell: Cell) -> Bool {
+  marks = @marks.get(cell) else return true
+  marks.all(mark => mark == arc.from or mark == arc.to or @gap(arc, mark) >= mark_gap)
+}
+
+fn Room.misses_middles(self, run: Size, arc: Arc, cell: Cell) -> Bool {
+  others = @middles.get(cell) else return true
+  others.all(other => other == run or @gap(arc, @arcs[other].at(0.5)) >= repeat_gap)
+}
+
+fn Room.gap(self, arc: Arc, spot: Point) -> F64 { @zoom * arc.distance_to(spot) }

@@ -20,3 +20,15 @@ test "a network is enlarged where no bend would do" {
   spaced = spread([floor, hanging(0.0, 10.0)])
   expect 1.4 <= spaced.zoom < 1.5
 }
+
+test "repeats that lie on top of each other are fanned out, whichever way they were measured" {
+  spaced =
+    spread(List.filled_by(each(2, 5, 40), at => if at % 2 == 0 { floor } else { floor.reversed() }))
+  heights = spaced.arcs.map(arc => spaced.zoom * arc.at(0.5).y).sorted_by(height => height)
+  for at in 1..heights.size { expect heights[at] - heights[at - 1] >= 10.0 - 1e-6 }
+}
+
+test "where the repeats have no room, they still keep clear of a mark" {
+  spaced = spread(List.filled(600, floor) + [hanging(100.0, 0.0)])
+  expect spaced.arcs[..600].all(arc => spaced.zoom * arc.distance_to(vec2(100.0, 0.0)) >= 14.0)
+}
