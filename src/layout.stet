@@ -139,16 +139,25 @@ fn Network.contact(edit self, index: Size) -> edit Contact {
 // A loop that needs just one arc can't wall in another, so those come first, and those that fill a
 // notch before those that stick out. A repeated measurement fits anywhere, so it can wait.
 fn Network.next_loop(self, findings: Findings) -> Size? {
-  var best: (Bool, Bool, Int, Int, Int, Size)? = none
+  var best: (Size, Bool, Bool, Int, Int, Int, Size)? = none
   for index, contact in @touching_loops {
-    is_repeat = findings.closures[index].steps.size == 2
+    steps = findings.closures[index].steps
+    is_repeat = steps.size == 2
+    turn = if is_repeat and contact.runs > 0 { turn_of_repeat(steps, findings) } else { 0 }
     arcs_needed = contact.marks - contact.runs
-    rank = (contact.runs == 0, is_repeat, arcs_needed, -contact.runs, contact.since, index)
+    rank = (turn, contact.runs == 0, is_repeat, arcs_needed, -contact.runs, contact.since, index)
     if best is some(leader) and leader < rank { continue }
     best = rank
   }
 
-  (try best).5
+  (try best).6
+}
+
+// Many repeats of one pair would take all the room at their marks. So they go after the other
+// loops, and in the file's order, in which the pairs usually take turns.
+fn turn_of_repeat(steps: [Step], findings: Findings) -> Size {
+  is_one_of_many = steps.any(step => findings.loops_of_run[step.run].size > 6)
+  if is_one_of_many { max(steps[0].run, steps[1].run) } else { 0 }
 }
 
 // Makes room in each network if it's cramped, turns it to lie flat, and sets them out in rows.

@@ -137,6 +137,19 @@ test "so are up to eight ties at a mark, and a few of other kinds or on a larger
   }
 }
 
+test "a gauge that's tied in every month isn't shut in by the other repeats" {
+  measured = model.survey_from("A,B,0 B,C,0 C,D,0 D,A,0 A,Gauge,0 ".repeat(each(12, 20)))
+  found = findings.examine(measured, :flat(0))
+  layout = arrange(measured, found)
+  for closure in found.closures {
+    if loops.marks_along(closure.steps, measured.runs).has(4) { continue }
+    expect not geometry.encloses(
+      geometry.outline(layout.arcs_along(closure.steps)),
+      layout.marks[4],
+    )
+  }
+}
+
 test "the thin petals at a busy mark don't put their own marks together" {
   rows = List.filled_by(20, at => "A,G{at},0 G{at},H{at},0 H{at},I{at},0 I{at},A,0")
   expect_nothing_hidden(model.survey_from(rows.join(" ")))
