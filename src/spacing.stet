@@ -20,9 +20,10 @@ const rounds = [
   (2.5, pi),
   (3.0, pi),
   (4.0, pi),
+  (6.0, pi),
 ]
 
-const steps_per_round = 32
+const bend_step = 0.01
 
 // Placing the labels takes memory for each pixel of line, so a network isn't enlarged beyond this.
 const max_total_length = 3_000_000.0
@@ -122,9 +123,9 @@ fn Room.clear(edit self, runs: [Size], swing: F64) -> List<Size> {
 
 fn Room.nearest_clear(self, run: Size, swing: F64) -> Arc? {
   arc = @arcs[run]
-  for step in 1..=steps_per_round {
+  for step in 1..=(swing / bend_step).to_int_clamped() {
     for side in [1.0, -1.0] {
-      bent = Arc { ..arc, bend: arc.bend + side * swing * F64(step) / F64(steps_per_round) }
+      bent = Arc { ..arc, bend: arc.bend + side * bend_step * F64(step) }
       if bent.bend.abs() <= max_bend and @is_clear(run, bent) { return bent }
     }
   }

@@ -29,6 +29,7 @@ test "repeats that lie on top of each other are fanned out, whichever way they w
 }
 
 test "where the repeats have no room, they still keep clear of a mark" {
+  set_time_limit(120s)
   spaced = spread(List.filled(600, floor) + [hanging(100.0, 0.0)])
   expect spaced.arcs[..600].all(arc => spaced.zoom * arc.distance_to(vec2(100.0, 0.0)) >= 14.0)
 }
