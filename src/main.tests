@@ -268,6 +268,40 @@ test "--sheet with --out saves the picture too" with scenarios {
   })
 }
 
+test "an old picture is replaced, and making room in the chart leaves the sheet alone"
+    with scenarios {
+  pairs = "AB CD EF GH GI GJ FK LM EJ HG BF JN OL FA PG AQ RA BR JE ES "
+    + "AF LC ML MO GI CO LE EL OD ET TN NT SP"
+  input = "from,to,rise_m\n{pairs.words().map(pair => "{pair[..1]},{pair[1..]},0\n").join("")}"
+  rows = """
+    L1,ok,0.0,3.0,,7 -10 21 34 16,G > J > E > S > P > G
+    L2,ok,0.0,3.0,,10 13 -32 -31,E > J > N > T > E
+    L3,ok,0.0,3.0,,2 12 15,A > B > F > A
+    L4,ok,0.0,3.0,,2 19 18,A > B > R > A
+    L5,ok,0.0,3.0,,3 -30 -27,C > D > O > C
+    L6,ok,0.0,3.0,,9 25 14,L > M > O > L
+    L7,ok,0.0,3.0,,14 23 27,O > L > C > O
+    L8,ok,0.0,3.0,,5 11,G > H > G
+    L9,ok,0.0,3.0,,6 -26,G > I > G
+    L10,ok,0.0,3.0,,9 24,L > M > L
+    L11,ok,0.0,3.0,,10 20,E > J > E
+    L12,ok,0.0,3.0,,15 22,F > A > F
+    L13,ok,0.0,3.0,,28 29,L > E > L
+    L14,ok,0.0,3.0,,32 33,T > N > T
+    ,dangling,,,,4,E > F
+    ,dangling,,,,8,F > K
+    ,dangling,,,,17,A > Q
+
+    """
+
+  with_tool(() => {
+    scenarios.write_file("town.svg", "<svg/>\n")
+    result = run_command("--sheet --out town.svg", input: input)
+    expect result.exit_code == 0 and result.stdout == sheet_header + rows
+    expect read_file("town.svg") == run_command("", input: input).stdout
+  })
+}
+
 test "a command that fails prints no sheet" with scenarios {
   (options, input, exit_code, reason) = each(
     (
