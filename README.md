@@ -82,11 +82,21 @@ beside the chart gives each loop's route and the file's lines that add up to its
 share a badge, such as S1, and are listed together. Hover over a run to see its measurement. The
 chart shows connections, and isn't a map.
 
+A run keeps clear of the dot of every mark that it doesn't join. At its middle, each repeat of a
+measurement is a stroke of its own, outside any other's highlight. Runs are bent for this, and a
+cramped network is drawn up to six times as large. Some surveys are too dense even then:
+- A run can touch another mark's dot around a mark with over 200 runs, or in a tangle of over 1,000
+  measurements between random marks.
+- Repeats can merge in such a tangle too, or if a network is leveled over 60 times, or a lone pair
+  of marks over 365 times.
+
+These limits were found by trying surveys of each kind, and aren't guarantees.
+
 ## What's proved, and what isn't
 The proofs start from the measurements once they're read, so they can't notice a line that's misread
-or lost. They stop before the picture, the sheet and the verdict are written, and don't say that the
-command always finishes. A loop here is one of those that the command chooses and numbers. Another
-way around may be further out than any of them.
+or lost. They don't cover what the picture, the sheet and the verdict say, or that the command always
+finishes. A loop here is one of those that the command chooses and numbers. Another way around may be
+further out than any of them.
 
 Proved:
 - Each loop's error is the exact sum of its measurements, with backward runs reversed, and its
@@ -102,6 +112,8 @@ Proved:
   line, and choosing the loops again, leaves them all passing.
 - The list of suspects has whole groups, in order, and stops only at one that would take it over
   `--max-suspects`. Those listed and the number left out add up to the number of suspects.
+- The only file that's ever saved is one that was just checked for measurements, and passed. That
+  the check knows a survey's header is only tested.
 
 Checked each time the command is used. It's proved that it stops with a panic and no output rather
 than break one of these, but only tested that it never has to:
@@ -118,7 +130,8 @@ Only tested:
   deleting its first, and that deleting a line can't clear a failing loop that it isn't on. The
   tests delete each line in turn and start again, in surveys of up to about 200 lines, or about 30
   with lengths.
-- Reading the CSV and the options, the verdict's words and counts, and saving the picture.
+- Reading the CSV and the options, the verdict's words and counts, and saving the picture. That
+  includes that no ditto or stray quote loses a line, and that names keep their spelling.
 - That the sheet adds up by hand, and agrees with the picture and the verdict.
 - That the sheet and the picture write the shortened list and the number left out, and that
   `--max-suspects` changes nothing else in them or in the verdict.
@@ -126,17 +139,19 @@ Only tested:
   of up to 20 lines. They check where each run, arrowhead, highlight, badge, name and error is, that
   nothing is off the page, and that the listed loops add up by hand. On up to 70 lines, they check
   that no label covers another label, a mark or an arrowhead, and that a badge is on its run if
-  there's room. On up to 45, they check that no leader goes through a label.
+  there's room. On up to 45, they check that no leader goes through a label. On up to about 130,
+  they check that runs keep clear of other marks, and of the middles of repeats.
 
 The layout is a search, so runs can cross even where they needn't. In a dense survey, lines can run
 under or across labels, a leader with no clear way out can cross one, smaller loops can cover a
-larger one, and marks can overlap around one that has over 100 runs. Where many loops, or several
+larger one, and marks can overlap around one that has over 200 runs. Where many loops, or several
 large ones, hang from one mark, one can still be drawn inside another. The lists then still have
 every loop and dangling run, and every suspect that `--max-suspects` doesn't leave out.
 
 A harbor's survey takes under a second, and a mesh of 10,000 measurements about 2 seconds, or 2 to 6
 with mixed lengths. Tangled or larger ones are slower: 3,000 measurements between random marks take
-up to 90 seconds and 700 MB, and a mesh of 39,000 takes 15. So are busy marks: 300 runs from one
-mark, or 365 repeats of one pair, take 10 seconds. Finding suspects chooses the loops again for each
-group that's on every failing loop. So one bad line across the whole of a 10,000-measurement mesh
-takes 30 seconds, and a failing loop of 2,000 sections that were each measured twice takes 15.
+up to 90 seconds and 2 GB, and a mesh of 39,000 takes 15. So are busy marks: 300 runs from one mark,
+or 365 repeats of one pair, take 10 seconds, and 1,000 repeats take 20 and 400 MB. Finding suspects
+chooses the loops again for each group that's on every failing loop. So one bad line across the
+whole of a 10,000-measurement mesh takes 30 seconds, and a failing loop of 2,000 sections that were
+each measured twice takes 15.
