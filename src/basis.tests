@@ -1,13 +1,14 @@
 import ./model
+import ./samples
 
 fn run_set(steps: [Step]) -> Int { steps.sum(step => 1 << step.run) }
 
 fn runs_of_loops(rows: Str) -> List<List<Size>> {
-  shortest_loops(model.survey_from(rows)).map(steps => steps.map(step => step.run))
+  shortest_loops(samples.survey_from(rows)).map(steps => steps.map(step => step.run))
 }
 
-test "the loops are those that trying every set of runs would choose" (sample: model.Sample) {
-  survey = model.survey_of(sample)
+test "the loops are those that trying every set of runs would choose" (sample: samples.Sample) {
+  survey = samples.survey_of(sample)
   chosen = shortest_loops(survey)
   expect chosen.map(steps => run_set(steps)).sorted() == model.short_loops(survey.runs).sorted()
   expect chosen.map(steps => -steps.size).is_sorted()
@@ -20,7 +21,7 @@ test "the loops are those that trying every set of runs would choose" (sample: m
 
 test "the same holds for up to 60 runs, with long loops and many ties" (seed: u64) {
   for (junction_count, link_count) in [(5, 11), (10, 18), (16, 20)] {
-    survey = model.survey_from(model.traverse_rows(seed, junction_count, link_count).join(" "))
+    survey = samples.survey_from(samples.traverse_rows(seed, junction_count, link_count).join(" "))
     chosen = shortest_loops(survey)
     expect chosen.map(steps => run_set(steps)).sorted()
       == model.short_loops_by_walking(survey.runs).sorted()
@@ -33,23 +34,23 @@ test "the same holds for up to 60 runs, with long loops and many ties" (seed: u6
 }
 
 test "the same holds where every mark is a junction" (seed: u64) {
-  survey = model.tangle(seed, 14, 24)
+  survey = samples.tangle(seed, 14, 24)
   expect shortest_loops(survey).map(steps => run_set(steps)).sorted()
     == model.short_loops_by_walking(survey.runs).sorted()
 }
 
 test "with lengths, the loops are the shortest by distance, and most runs come first" (
-  sample: model.Sample,
+  sample: samples.Sample,
   seed: u64,
 ) {
-  traverse = model.survey_from(model.traverse_rows(seed, 10, 18).join(" "))
+  traverse = samples.survey_from(samples.traverse_rows(seed, 10, 18).join(" "))
   for plain in [
-    model.survey_of(sample),
-    model.tangle(seed, 5, 12),
-    model.tangle(seed, 12, 21),
+    samples.survey_of(sample),
+    samples.tangle(seed, 5, 12),
+    samples.tangle(seed, 12, 21),
     traverse,
   ] {
-    survey = model.with_lengths(plain, seed)
+    survey = samples.with_lengths(plain, seed)
     chosen = shortest_loops(survey)
     expect chosen.map(steps => run_set(steps)).sorted()
       == model.short_loops_by_walking(survey.runs).sorted()
@@ -62,7 +63,7 @@ test "with lengths, the loops are the shortest by distance, and most runs come f
 }
 
 fn sets_by_length(rows: Str) -> List<Int> {
-  shortest_loops(model.leveled_from(rows)).map(steps => run_set(steps))
+  shortest_loops(samples.leveled_from(rows)).map(steps => run_set(steps))
 }
 
 test "a tie in length goes to the fewest runs, and then to the earliest lines" {

@@ -1,8 +1,8 @@
 // These tests read the finished picture back, and check where things are on its chart.
 import vectors { vec2 }
 import ./loops { Step }
-import ./model
 import ./picture
+import ./samples
 import ./tolerance { Tolerance }
 import ./viewer { Chart, DrawnRun, Region, Spot, approach, distance, end_of, slack }
 
@@ -265,13 +265,14 @@ test "everything is in its place in a harbor that was leveled both ways" {
 
 test "leaders keep clear of other labels in a survey that needs many" {
   set_time_limit(300s)
-  scene = scene_of(model.tangle(u64(each(0..4)), 12, 45), 3)
+  scene = scene_of(samples.tangle(u64(each(0..4)), 12, 45), 3)
   expect scene.seen.tags.count(tag => tag.leader is not none) >= 2
   scene.expect_no_leader_through_a_label()
 }
 
 test "everything is in its place with several groups of suspects" {
-  scene = scene_of(model.survey_from("C,D,-0.002 D,A,0 A,B,0.0035 B,C,0 A,C,0.0001 B,Gauge,1"), 30)
+  scene =
+    scene_of(samples.survey_from("C,D,-0.002 D,A,0 A,B,0.0035 B,C,0 A,C,0.0001 B,Gauge,1"), 30)
   expect scene.found.suspects == [[2, 3], [4]]
   scene.expect_all_in_place()
 }
@@ -279,14 +280,14 @@ test "everything is in its place with several groups of suspects" {
 test "everything is in its place in a tangled survey" (seed: u64) {
   set_time_limit(300s)
   for (mark_count, run_count) in [(4, 7), (7, 11), (12, 20)] {
-    scene_of(model.tangle(seed, mark_count, run_count), 3).expect_all_in_place()
+    scene_of(samples.tangle(seed, mark_count, run_count), 3).expect_all_in_place()
   }
 }
 
 test "everything is in its place when the loops are chosen by length" (seed: u64) {
   set_time_limit(300s)
   for (mark_count, run_count) in [(4, 7), (9, 15)] {
-    measured = model.with_lengths(model.tangle(seed, mark_count, run_count), seed)
+    measured = samples.with_lengths(samples.tangle(seed, mark_count, run_count), seed)
     judged_scene(measured, :per_root_km(2, 2)).expect_all_in_place()
   }
 }
@@ -294,7 +295,7 @@ test "everything is in its place when the loops are chosen by length" (seed: u64
 test "no label covers anything but lines, even in a crowded survey" {
   set_time_limit(300s)
   (mark_count, run_count) = each((2, 70), (5, 60), (12, 70))
-  scene = scene_of(model.tangle(u64(each(0..2)), mark_count, run_count), 3)
+  scene = scene_of(samples.tangle(u64(each(0..2)), mark_count, run_count), 3)
   scene.expect_no_label_covered()
   scene.expect_no_arrow_or_badge_covered()
   scene.expect_only_suspects_highlighted()
@@ -304,7 +305,7 @@ test "no label covers anything but lines, even in a crowded survey" {
 test "a repeat that's short of room isn't drawn along the first measurement" {
   rows = "8,10,0 8,7,0 6,4,0 1,2,0 7,1,0 8,11,0 0,4,0 3,10,0 3,11,0 11,9,0 3,0,0 11,10,0 2,5,0 "
     + "8,6,0 1,10,0 11,10,0 7,3,0 9,11,0 5,0,0 5,4,0 6,7,0 9,6,0 6,11,0 5,8,0"
-  scene_of(model.survey_from(rows), 3).expect_all_in_place()
+  scene_of(samples.survey_from(rows), 3).expect_all_in_place()
 }
 
 test "an error isn't put in a smaller loop that lies across its own" {
@@ -314,15 +315,15 @@ test "an error isn't put in a smaller loop that lies across its own" {
       + "8,10,0 3,9,0",
   )
 
-  scene_of(model.survey_from(rows), 3).expect_all_in_place()
+  scene_of(samples.survey_from(rows), 3).expect_all_in_place()
 }
 
 test "a long name isn't put nearer to another mark than to its own" {
-  scene_of(model.tangle(22, 7, 11), 3).expect_all_in_place()
+  scene_of(samples.tangle(22, 7, 11), 3).expect_all_in_place()
 }
 
 test "a loop that's inside another isn't painted over" {
-  scene = scene_of(model.survey_from("A,B,0 A,B,1 A,B,0 A,B,1 A,B,0 A,B,1"), 3)
+  scene = scene_of(samples.survey_from("A,B,0 A,B,1 A,B,0 A,B,1 A,B,0 A,B,1"), 3)
   scene.expect_all_in_place()
   for tag in scene.seen.tags {
     top = scene.seen.regions.last_where(region => region.covers(tag.spot()))
@@ -336,7 +337,7 @@ test "a loop that's inside another isn't painted over" {
 }
 
 test "an error isn't written over an arrowhead" {
-  seen = scene_of(model.survey_from("A,B,0 ".repeat(6)), 3).seen
+  seen = scene_of(samples.survey_from("A,B,0 ".repeat(6)), 3).seen
   for run in seen.runs {
     expect not seen.tags.any(tag => run.arrow.all(corner => tag.box.distance_to(corner) == 0.0))
   }
@@ -346,7 +347,7 @@ test "two short suspects side by side don't have their badges in one place" {
   rows = "3,6,0 5,6,0.0001 5,2,0 6,4,0 0,3,-0.0001 6,3,0.0001 2,5,-0.0001 2,3,-0.0001 1,4,0.0006 "
     + "1,3,0 2,7,0 3,4,0.0001 7,4,0 5,0,0.0001 1,7,0.0001 0,7,0.0001 7,6,0.0001 2,5,0.0001 "
     + "7,4,-0.0001 6,3,0.0001 4,2,0.0001 1,4,0 2,5,0.0001"
-  scene = scene_of(model.survey_from(rows), 5)
+  scene = scene_of(samples.survey_from(rows), 5)
   scene.expect_only_suspects_highlighted()
   badges = scene.seen.badges
   expect badges.size > 1 and badges.any(badge => badge.leader is not none)
@@ -361,12 +362,12 @@ test "errors don't cover each other when every pair of 12 marks is measured" {
     for to in 0..from { rows.push("M{from},M{to},0") }
   }
 
-  scene_of(model.survey_from(rows.join(" ")), 3).expect_no_label_covered()
+  scene_of(samples.survey_from(rows.join(" ")), 3).expect_no_label_covered()
 }
 
 // A gauge with runs to M0 and on, each of which has a run to the next.
 fn fan(spokes: Size) -> Survey {
-  model.survey_from(List.filled_by(spokes, at => "Gauge,M{at},0 M{at},M{at + 1},0").join(" "))
+  samples.survey_from(List.filled_by(spokes, at => "Gauge,M{at},0 M{at},M{at + 1},0").join(" "))
 }
 
 const town = "AB CD EF GH GI GJ FK LM EJ HG BF JN OL FA PG AQ RA BR JE ES AF LC ML MO GI CO LE EL "
@@ -374,7 +375,8 @@ const town = "AB CD EF GH GI GJ FK LM EJ HG BF JN OL FA PG AQ RA BR JE ES AF LC 
 
 test "no run seems to tie a town's dangling part to a loop, or a gauge's marks to each other" {
   rows = town.words().map(pair => "{pair[..1]},{pair[1..]},0")
-  scene_of(each(model.survey_from(rows.join(" ")), fan(40)), 30).expect_runs_clear_of_other_marks()
+  scene_of(each(samples.survey_from(rows.join(" ")), fan(40)), 30)
+    .expect_runs_clear_of_other_marks()
 }
 
 // The chart without its writing, which is much quicker to make.
@@ -389,8 +391,8 @@ test "runs keep clear of other marks and of repeats, in a dense survey or at a b
   set_time_limit(300s)
   seed = u64(each(251, 4, 18, 29))
   size = Int(seed % 30)
-  traverse = model.survey_from(model.traverse_rows(seed, 8 + size / 2, 20 + size).join(" "))
-  for measured in [model.tangle(seed, 10 + size, 40 + 2 * size), traverse, fan(30 + size)] {
+  traverse = samples.survey_from(samples.traverse_rows(seed, 8 + size / 2, 20 + size).join(" "))
+  for measured in [samples.tangle(seed, 10 + size, 40 + 2 * size), traverse, fan(30 + size)] {
     scene = bare_scene_of(measured)
     scene.expect_runs_clear_of_other_marks()
     scene.expect_repeats_apart()
@@ -403,7 +405,7 @@ test "five marks that are leveled monthly have a stroke for each month, and one 
     "A,B,1 B,C,1 C,D,1 D,A,-3 A,Gauge,{if month == 10 { "1.02" } else { "1" }}"
   })
 
-  scene = scene_of(model.survey_from(rows.join(" ")), 30)
+  scene = scene_of(samples.survey_from(rows.join(" ")), 30)
   expect scene.found.suspects == [[54]] and scene.measured.runs[54].line == 56
   scene.expect_repeats_apart()
   scene.expect_runs_clear_of_other_marks()
@@ -413,7 +415,7 @@ test "five marks that are leveled monthly have a stroke for each month, and one 
 test "the repeats are apart in any small network that's leveled again and again" {
   set_time_limit(300s)
   seed = each(0..8)
-  once = model.tangle(u64(seed), 2 + seed, 1 + seed)
+  once = samples.tangle(u64(seed), 2 + seed, 1 + seed)
   runs = List.filled_by(once.runs.size * (10 + 60 / once.runs.size), at => {
     survey.Run { ..once.runs[at % once.runs.size], line: at + 2 }
   })

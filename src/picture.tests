@@ -1,6 +1,7 @@
 import random
 import unicode
 import ./model
+import ./samples
 import ./sheet
 import ./viewer
 
@@ -16,8 +17,8 @@ fn run_element(picture: Str, line: Int) -> Str {
   rest.cut_text("</g>").0
 }
 
-test "every mark, run and loop is drawn as what it is" (sample: model.Sample) {
-  measured = model.survey_of(sample)
+test "every mark, run and loop is drawn as what it is" (sample: samples.Sample) {
+  measured = samples.survey_of(sample)
   picture = chart_of(measured)
   expect not picture.contains("NaN") and not picture.contains("inf")
   expect picture.count("<circle class='mark'") == measured.marks.size
@@ -37,16 +38,16 @@ test "every mark, run and loop is drawn as what it is" (sample: model.Sample) {
 }
 
 test "a mark's name can't add markup" {
-  measured = model.survey_from("<script>,R&D,1.5")
+  measured = samples.survey_from("<script>,R&D,1.5")
   picture = svg(measured, findings.examine(measured, :flat(0)))
   expect run_element(picture, 2).starts_with("&lt;script&gt; → R&amp;D, +1.5000 m</title>")
   expect not picture.contains("<script")
 }
 
 test "each loop is labeled with its error, each mark with its name, and each suspect with its group" (
-  sample: model.Sample,
+  sample: samples.Sample,
 ) {
-  measured = model.survey_of(sample)
+  measured = samples.survey_of(sample)
   found = findings.examine(measured, :flat(3))
   picture = chart_of(measured)
   for index, closure in found.closures {
@@ -70,13 +71,13 @@ fn expect_nothing_cut_off(measured: Survey) {
 }
 
 test "the heading, the chart and the lists are on the page, and clear of each other" (seed: u64) {
-  expect_nothing_cut_off(model.tangle(seed, 9, 10))
+  expect_nothing_cut_off(samples.tangle(seed, 9, 10))
 }
 
 test "the page grows for a wide heading, a tall chart or long lists" {
   ring = List.filled_by(40, at => "M{at},M{(at + 1) % 40},0").join(" ")
   pairs = List.filled_by(30, at => "A{at},B{at},0 A{at},B{at},0").join(" ")
-  expect_nothing_cut_off(model.survey_from(each("A,B,0", ring, pairs)))
+  expect_nothing_cut_off(samples.survey_from(each("A,B,0", ring, pairs)))
 }
 
 // Adds up a list such as "+2 −4", as a surveyor would from the file, and follows it from mark to
@@ -98,7 +99,7 @@ fn add_by_hand(measured: Survey, signed_lines: Str) -> (Int, Text) {
 }
 
 test "the lists have the suspects, loops that add up by hand, and the dangling runs" (seed: u64) {
-  measured = model.tangle(seed, 8, 10)
+  measured = samples.tangle(seed, 8, 10)
   found = findings.examine(measured, :flat(3))
   text = viewer.listed(svg(measured, found)).join(" ")
   (suspects, some(rest)) = text.cut_text("Loops Each error") else panic("no list of loops")
@@ -148,7 +149,7 @@ test "arrows and rises stay in order, whichever way the names are written" (seed
   rng.shuffle(edit names)
   measured = Survey {
     marks: names[..5],
-    runs: model.survey_from("A,B,1 B,C,0 C,D,0 D,A,0 A,E,-1").runs,
+    runs: samples.survey_from("A,B,1 B,C,0 C,D,0 D,A,0 A,E,-1").runs,
   }
 
   picture = svg(measured, findings.examine(measured, :flat(3)))
@@ -200,7 +201,7 @@ test "the sheet and the picture have each name just as it was first spelled" (se
 }
 
 test "the style sheet dots dangling runs, colors suspects and failing loops, and keeps spaces" {
-  measured = model.survey_from("A,B,0")
+  measured = samples.survey_from("A,B,0")
   picture = svg(measured, findings.examine(measured, :flat(0)))
   (selector, wanted) = each(
     (".run.dangling", "stroke-dasharray: "),

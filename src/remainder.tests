@@ -1,7 +1,7 @@
-import ./model
+import ./samples
 
 fn square_without(run: Size) -> Remainder {
-  without(model.survey_from("A,B,0.002 B,C,0 A,C,0 C,D,0.002 D,A,0"), run)
+  without(samples.survey_from("A,B,0.002 B,C,0 A,C,0 C,D,0.002 D,A,0"), run)
 }
 
 test "two loops that shared the deleted run become one, with both their errors" {

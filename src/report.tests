@@ -1,9 +1,9 @@
-import ./model
+import ./samples
 import ./tolerance { Tolerance }
 
 // The words of the lists, with a bar after each line.
 fn listed(rows: Str, limit: Limit? = none) -> Text {
-  listed_for(model.survey_from(rows), :flat(30), limit)
+  listed_for(samples.survey_from(rows), :flat(30), limit)
 }
 
 fn listed_for(measured: Survey, tolerance: Tolerance, limit: Limit? = none) -> Text {
@@ -32,7 +32,7 @@ test "a loop's entry has what's needed to add it up by hand" {
 }
 
 test "when loops are judged by length, each entry has its length and allowance" {
-  measured = model.leveled_from("A,B,1,0.9 B,C,0.5,0.75 A,C,1.495,0.6 A,G,1,0.02 G,A,-1.002,0.02")
+  measured = samples.leveled_from("A,B,1,0.9 B,C,0.5,0.75 A,C,1.495,0.6 A,G,1,0.02 G,A,-1.002,0.02")
   expect listed_for(measured, :per_root_km(40, none)).ends_with(
     "|L1|+5.0 mm|2.250 km, allowed ±6.0 mm|A → B → C → A|lines +2 +3 −4"
       + "|L2|−2.0 mm, out of tolerance|0.040 km, allowed ±0.8 mm|A → G → A|lines +5 +6|"
@@ -46,20 +46,20 @@ test "dangling runs are listed, and empty lists are left out" {
 
 test "a long route is wrapped" {
   rows = List.filled_by(60, at => "M{at},M{(at + 1) % 60},0")
-  measured = model.survey_from(rows.join(" "))
+  measured = samples.survey_from(rows.join(" "))
   expect lists(measured, findings.examine(measured, :flat(0)), 800.0).bounds().size().x
     <= list_width
 }
 
 test "a long list goes on in more columns" {
-  measured = model.survey_from("A,B,0 ".repeat(40))
+  measured = samples.survey_from("A,B,0 ".repeat(40))
   size = lists(measured, findings.examine(measured, :flat(0)), 800.0).bounds().size()
   expect size.x > list_width and size.y < 900.0
 }
 
 test "a group of suspects stays in one column, however long" {
   rows = List.filled_by(90, at => "M{at},M{(at + 1) % 90},1")
-  measured = model.survey_from(rows.join(" "))
+  measured = samples.survey_from(rows.join(" "))
   elements = lists(measured, findings.examine(measured, :flat(0)), 800.0).elements
   expect elements.count(element => element.text().contains(">line ")) == 90
   expect elements.all(element => {

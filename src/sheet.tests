@@ -1,11 +1,12 @@
 import csv as reading
 import ./model
 import ./picture
+import ./samples
 import ./tolerance { Tolerance }
 import ./viewer
 
 fn rows_below_header(rows: Str, max_suspects: Limit? = none) -> Text {
-  measured = model.survey_from(rows)
+  measured = samples.survey_from(rows)
   csv(measured, findings.examine(measured, :flat(30)), max_suspects).trim_prefix(header)
 }
 
@@ -88,11 +89,11 @@ fn expect_picture_shows(cells: [Text], svg: Str) {
 }
 
 test "the sheet adds up by hand, and agrees with the picture and the verdict" (seed: u64) {
-  plain = model.tangle(seed, 7, 9)
+  plain = samples.tangle(seed, 7, 9)
   (measured, tolerance) = match seed % 3 {
     0 => (plain, Tolerance.flat(3))
-    1 => (model.with_lengths(plain, seed), Tolerance.per_root_km(3, none))
-    else => (model.with_lengths(plain, seed), Tolerance.per_root_km(1, 3))
+    1 => (samples.with_lengths(plain, seed), Tolerance.per_root_km(3, none))
+    else => (samples.with_lengths(plain, seed), Tolerance.per_root_km(1, 3))
   }
 
   found = findings.examine(measured, tolerance)

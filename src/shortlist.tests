@@ -1,6 +1,6 @@
 // These tests compare the sheet and the picture with what they are when there's no limit.
-import ./model
 import ./picture
+import ./samples
 import ./sheet
 import ./viewer
 
@@ -46,8 +46,8 @@ fn contents(svg: Str, panel: Int) -> Text {
 }
 
 test "a limit only shortens the lists of suspects, and never splits a group" (seed: u64) {
-  plain = survey.parse("from,to,rise_m\n{model.traverse_rows(seed, 4, 6).join("\n")}")
-  measured = if seed % 2 == 0 { plain } else { model.with_lengths(plain, seed) }
+  plain = survey.parse("from,to,rise_m\n{samples.traverse_rows(seed, 4, 6).join("\n")}")
+  measured = if seed % 2 == 0 { plain } else { samples.with_lengths(plain, seed) }
 
   // The loosest tolerance that a loop fails tends to give several groups.
   for tenths in reverse 1..25 {
@@ -60,7 +60,7 @@ test "a limit only shortens the lists of suspects, and never splits a group" (se
 }
 
 test "every limit is kept, on groups whose lines are mixed in the file" {
-  measured = model.survey_from(
+  measured = samples.survey_from(
     "A,B,0.0034 C,D,0 D,E,0 B,C,0 E,F,0 F,A,0 A,G,-0.002 G,H,0 H,I,0 I,J,0 J,C,0.0044 F,K,1"
   )
   found = findings.examine(measured, :flat(30))

@@ -1,7 +1,7 @@
-import ./model
+import ./samples
 
 test "a second loop is attached outside the first, and a spur outside both" {
-  measured = model.survey_from("A,B,0 B,C,0 C,D,0 D,A,0 A,E,0 E,B,0 A,Gauge,0")
+  measured = samples.survey_from("A,B,0 B,C,0 C,D,0 D,A,0 A,E,0 E,B,0 A,Gauge,0")
   found = findings.examine(measured, :flat(0))
   var sketch = Sketch.new(measured, found, u64(each(0..5)))
   sketch.begin_network(0)

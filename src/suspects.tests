@@ -1,9 +1,10 @@
 import random
 import ./findings
 import ./model
+import ./samples
 
 fn suspects_of(rows: Str) -> List<Group> {
-  findings.examine(model.survey_from(rows), :flat(30)).suspects
+  findings.examine(samples.survey_from(rows), :flat(30)).suspects
 }
 
 test "a bad run between two loops is singled out" {
@@ -49,10 +50,10 @@ fn expect_model_suspects(survey: Survey, tolerance: Tolerance) {
 type SmallTolerance = Int where 0 <= it <= 6
 
 test "the suspects are the lines whose deletion clears the survey" (
-  sample: model.Sample,
+  sample: samples.Sample,
   tolerance: SmallTolerance,
 ) {
-  expect_model_suspects(model.survey_of(sample), :flat(tolerance))
+  expect_model_suspects(samples.survey_of(sample), :flat(tolerance))
 }
 
 // Generated samples are often too small to have loops that share runs.
@@ -60,10 +61,10 @@ test "the same holds for crowded surveys with a planted blunder" {
   var rng = random.new(1)
   for _ in 0..300 {
     sample = List.filled_by(10, _ => {
-      model.Measurement { from: rng.below(7), offset: 1 + rng.below(6), rise: rng.below(3) - 1 }
+      samples.Measurement { from: rng.below(7), offset: 1 + rng.below(6), rise: rng.below(3) - 1 }
     })
 
-    var survey = model.survey_of(sample)
+    var survey = samples.survey_of(sample)
     survey.runs[rng.below(10)].rise += rng.below(9)
     expect_model_suspects(survey, :flat(3))
   }
@@ -72,7 +73,7 @@ test "the same holds for crowded surveys with a planted blunder" {
 test "the same holds when each loop has its own allowance" {
   var rng = random.new(2), with_suspects = 0
   for seed in 0..300 {
-    survey = model.with_lengths(model.tangle(u64(seed), 6, 9), u64(seed))
+    survey = samples.with_lengths(samples.tangle(u64(seed), 6, 9), u64(seed))
     tolerance =
       Tolerance.per_root_km([1, 3, 6, 40][rng.below(4)], if seed % 3 == 0 { 2 } else { none })
     expect_model_suspects(survey, tolerance)
@@ -85,14 +86,14 @@ test "the same holds when each loop has its own allowance" {
 test "two loops that merge have the allowance of their new length" {
   suspects_at = ["0.0060", "0.0061"].map(rise => {
     rows = "A,B,0,0.01 B,C,0,0.5 C,A,0,0.5 B,D,0,0.625 D,A,{rise},0.625"
-    findings.examine(model.leveled_from(rows), :per_root_km(40, none)).suspects
+    findings.examine(samples.leveled_from(rows), :per_root_km(40, none)).suspects
   })
 
   expect suspects_at[0] == [[0], [3, 4]] and suspects_at[1] == [[3, 4]]
 }
 
 fn findings_of(rows: [Text], tolerance: Size) -> findings.Findings {
-  findings.examine(model.survey_from(rows.join(" ")), :flat(tolerance))
+  findings.examine(samples.survey_from(rows.join(" ")), :flat(tolerance))
 }
 
 fn worst_error(rows: [Text]) -> Int {
@@ -115,12 +116,12 @@ fn expect_suspects_as_by_rerun(rows: [Text]) -> List<List<Group>> {
 }
 
 test "in a larger survey, the suspects are the lines whose deletion passes a rerun" (seed: u64) {
-  _ = expect_suspects_as_by_rerun(model.traverse_rows(seed, 12, 22))
+  _ = expect_suspects_as_by_rerun(samples.traverse_rows(seed, 12, 22))
 }
 
 test "the same holds for surveys of about 200 lines" {
   answers = List
-    .filled_by(4, seed => model.traverse_rows(u64(seed), 60, 100))
+    .filled_by(4, seed => samples.traverse_rows(u64(seed), 60, 100))
     .flat_map(rows => expect_suspects_as_by_rerun(rows))
 
   // These have to be hard cases, or the test would show little.
@@ -145,12 +146,12 @@ test "the same holds for a mesh in no order, where many loops are equally short"
 }
 
 fn examine_leveled(rows: [Text], tolerance: Tolerance) -> findings.Findings {
-  findings.examine(model.leveled_from(rows.join(" ")), tolerance)
+  findings.examine(samples.leveled_from(rows.join(" ")), tolerance)
 }
 
 test "with lengths too, the suspects are the lines whose deletion passes a rerun" (seed: u64) {
   var rng = random.new(seed)
-  rows = model.traverse_rows(seed, 10, 16)
+  rows = samples.traverse_rows(seed, 10, 16)
     .map(row => "{row},{["0.02", "0.3", "0.32", "2"][rng.below(4)]}")
   tolerance = Tolerance.per_root_km(2 + rng.below(5), if rng.below(2) == 0 { 3 } else { none })
   found = examine_leveled(rows, tolerance)

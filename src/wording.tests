@@ -1,4 +1,4 @@
-import ./model
+import ./samples
 import ./viewer
 
 expect signed_millimeters(40) == "+4.0 mm"
@@ -15,7 +15,7 @@ test "a figure reads back as the number that it shows" (tenths: Int) {
 }
 
 fn verdict_on(rows: Str) -> Text {
-  verdict(findings.examine(model.survey_from(rows), :flat(30)))
+  verdict(findings.examine(samples.survey_from(rows), :flat(30)))
 }
 
 test "the verdict covers the loops, the suspects and the dangling runs" {
@@ -28,12 +28,12 @@ test "the verdict covers the loops, the suspects and the dangling runs" {
 }
 
 test "the counts are shown as the spec's formula" {
-  measured = model.survey_from("A,B,0 A,B,0 C,D,0")
+  measured = samples.survey_from("A,B,0 A,B,0 C,D,0")
   expect counts(measured, findings.examine(measured, :flat(0)))
     == "3 measurements − 4 marks + 2 networks = 1 loop"
 }
 
 test "a measurement between Hebrew names isn't shown backward" {
-  measured = model.survey_from("רציף,מזח,1.5")
+  measured = samples.survey_from("רציף,מזח,1.5")
   expect viewer.keeps_its_order(measurement(measured, measured.runs[0]))
 }
