@@ -83,13 +83,7 @@ test "repeats of a measurement are each compared with the first" {
 test "a chain has no loops" { expect runs_of_loops("A,B,0 B,C,0 D,E,0") == [] }
 
 test "a grid's loops are its squares, and the way around its hole" {
-  var rows = List<Text>()
-  for x in 0..9 {
-    for y in 0..8 {
-      if 3 <= x <= 5 and 2 <= y <= 5 { continue }
-      rows.extend(["{x}-{y},{x}-{y + 1},0", "{y}-{x},{y + 1}-{x},0"])
-    }
-  }
-
-  expect runs_of_loops(rows.join(" ")).map(runs => runs.size) == [16] + List.filled(48, 4)
+  hole = "3-3 3-4 3-5 4-3 4-4 4-5 5-3 5-4 5-5"
+  pairs = samples.mesh(9).filter(((from, to)) => not hole.contains(from) and not hole.contains(to))
+  expect shortest_loops(samples.flat(pairs)).map(steps => steps.size) == [16] + List.filled(48, 4)
 }

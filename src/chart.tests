@@ -365,17 +365,8 @@ test "errors don't cover each other when every pair of 12 marks is measured" {
   scene_of(samples.survey_from(rows.join(" ")), 3).expect_no_label_covered()
 }
 
-// A gauge with runs to M0 and on, each of which has a run to the next.
-fn fan(spokes: Size) -> Survey {
-  samples.survey_from(List.filled_by(spokes, at => "Gauge,M{at},0 M{at},M{at + 1},0").join(" "))
-}
-
-const town = "AB CD EF GH GI GJ FK LM EJ HG BF JN OL FA PG AQ RA BR JE ES AF LC ML MO GI CO LE EL "
-  + "OD ET TN NT SP"
-
 test "no run seems to tie a town's dangling part to a loop, or a gauge's marks to each other" {
-  rows = town.words().map(pair => "{pair[..1]},{pair[1..]},0")
-  scene_of(each(samples.survey_from(rows.join(" ")), fan(40)), 30)
+  scene_of(each(samples.flat(samples.town()), samples.fan(40)), 30)
     .expect_runs_clear_of_other_marks()
 }
 
@@ -392,7 +383,11 @@ test "runs keep clear of other marks and of repeats, in a dense survey or at a b
   seed = u64(each(251, 4, 18, 29))
   size = Int(seed % 30)
   traverse = samples.survey_from(samples.traverse_rows(seed, 8 + size / 2, 20 + size).join(" "))
-  for measured in [samples.tangle(seed, 10 + size, 40 + 2 * size), traverse, fan(30 + size)] {
+  for measured in [
+    samples.tangle(seed, 10 + size, 40 + 2 * size),
+    traverse,
+    samples.fan(30 + size),
+  ] {
     scene = bare_scene_of(measured)
     scene.expect_runs_clear_of_other_marks()
     scene.expect_repeats_apart()

@@ -56,27 +56,11 @@ test "the largest loop is a circle, wherever it is in the file" {
 }
 
 test "a mesh of squares or of triangles has no crossings" {
-  has_diagonals = each(false, true)
-  var rows = List<Text>()
-  for x in 0..5 {
-    for y in 0..4 {
-      rows.extend(["{x}-{y},{x}-{y + 1},0", "{y}-{x},{y + 1}-{x},0"])
-      if has_diagonals and x < 4 { rows.push("{x}-{y},{x + 1}-{y + 1},0") }
-    }
-  }
-
-  expect crossings(layout_of(samples.survey_from(rows.join(" ")))) == 0
+  expect crossings(layout_of(samples.flat(samples.mesh(5, has_diagonals: each(false, true))))) == 0
 }
 
 test "a mesh of mixed lengths has no crossings either" {
-  var rows = List<Text>()
-  for x in 0..5 {
-    for y in 0..4 {
-      rows.extend(["{x}-{y},{x}-{y + 1},0", "{y}-{x},{y + 1}-{x},0"])
-    }
-  }
-
-  measured = samples.with_lengths(samples.survey_from(rows.join(" ")), u64(each(0..6)))
+  measured = samples.with_lengths(samples.flat(samples.mesh(5)), u64(each(0..6)))
   expect crossings(arrange(measured, findings.examine(measured, :per_root_km(40, none)))) == 0
 }
 

@@ -1,6 +1,7 @@
 // These tests run the real main on a simulated machine.
 import random
 import server/scenarios { CommandResult, read_file, run_command }
+import ./samples
 
 const triangle = "from,to,rise_m\nA,B,1.0000\nB,C,0.5000\nA,C,1.4960\n"
 
@@ -184,7 +185,7 @@ test "the tolerance is in millimeters, to a tenth" with scenarios {
   })
 }
 
-const town = "from,to,rise_m,length_km\nQuay,Church,6.6576,0.9\nChurch,Bridge,-3.8358,0.75\n"
+const quay = "from,to,rise_m,length_km\nQuay,Church,6.6576,0.9\nChurch,Bridge,-3.8358,0.75\n"
   + "Quay,Bridge,2.8168,0.6\nQuay,Gauge,-1.6423,0.02\nGauge,Quay,1.6403,0.02\n"
   + "Gauge,Staff,-0.5000,0.005\n"
 
@@ -204,7 +205,7 @@ test "--per-root-km judges by length, and has a least allowance only if it's giv
   )
 
   with_tool(() => {
-    expect run_command(options, input: town).stderr == "{verdict} Nothing checks 1 dangling run.\n"
+    expect run_command(options, input: quay).stderr == "{verdict} Nothing checks 1 dangling run.\n"
   })
 }
 
@@ -212,7 +213,7 @@ test "--per-root-km is from 0.1 to 100, to a tenth" with scenarios {
   with_tool(() => {
     result = run_command(
       "--per-root-km {each("0", "-4", "0.05", "4.25", "100.1", "wide", "")}",
-      input: town,
+      input: quay,
     )
     expect result.exit_code == 2 and result.stdout == ""
   })
@@ -222,11 +223,11 @@ test "--per-root-km needs one column of good lengths" with scenarios {
   with_tool(() => {
     expect run_command("in.csv --per-root-km 4")
       == refusal(1, "line 1: the header must name the column length_km, which --per-root-km needs")
-    expect run_command("--per-root-km 4", input: "{town}Staff,Quay,2,450\n") == refusal(
+    expect run_command("--per-root-km 4", input: "{quay}Staff,Quay,2,450\n") == refusal(
       1,
       "line 8: length_km must be a number above 0 and at most 50, with at most 3 decimals",
     )
-    doubled = run_command("--per-root-km 4", input: "length_km,{town}")
+    doubled = run_command("--per-root-km 4", input: "length_km,{quay}")
     expect doubled.exit_code == 1 and doubled.stderr.contains("line 1")
   })
 }
@@ -244,9 +245,9 @@ test "--sheet prints the closures in place of the picture" with scenarios {
     """
 
   with_tool(() => {
-    expect run_command("--per-root-km 4 --sheet", input: town) == CommandResult {
+    expect run_command("--per-root-km 4 --sheet", input: quay) == CommandResult {
       stdout: sheet_header + rows,
-      stderr: run_command("--per-root-km 4", input: town).stderr,
+      stderr: run_command("--per-root-km 4", input: quay).stderr,
     }
   })
 }
@@ -260,19 +261,17 @@ test "--sheet with --out saves the picture too" with scenarios {
     """
 
   with_tool(() => {
-    scenarios.write_file("town.csv", town)
-    drawn = run_command("town.csv --per-root-km 4 --tolerance 2")
-    expect run_command("town.csv --per-root-km 4 --tolerance 2 --sheet --out town.svg")
+    scenarios.write_file("quay.csv", quay)
+    drawn = run_command("quay.csv --per-root-km 4 --tolerance 2")
+    expect run_command("quay.csv --per-root-km 4 --tolerance 2 --sheet --out quay.svg")
       == CommandResult { stdout: sheet_header + rows, stderr: drawn.stderr }
-    expect read_file("town.svg") == drawn.stdout
+    expect read_file("quay.svg") == drawn.stdout
   })
 }
 
 test "an old picture is replaced, and making room in the chart leaves the sheet alone"
     with scenarios {
-  pairs = "AB CD EF GH GI GJ FK LM EJ HG BF JN OL FA PG AQ RA BR JE ES "
-    + "AF LC ML MO GI CO LE EL OD ET TN NT SP"
-  input = "from,to,rise_m\n{pairs.words().map(pair => "{pair[..1]},{pair[1..]},0\n").join("")}"
+  input = samples.flat_file(samples.town())
   rows = """
     L1,ok,0.0,3.0,,7 -10 21 34 16,G > J > E > S > P > G
     L2,ok,0.0,3.0,,10 13 -32 -31,E > J > N > T > E

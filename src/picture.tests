@@ -75,9 +75,10 @@ test "the heading, the chart and the lists are on the page, and clear of each ot
 }
 
 test "the page grows for a wide heading, a tall chart or long lists" {
-  ring = List.filled_by(40, at => "M{at},M{(at + 1) % 40},0").join(" ")
   pairs = List.filled_by(30, at => "A{at},B{at},0 A{at},B{at},0").join(" ")
-  expect_nothing_cut_off(samples.survey_from(each("A,B,0", ring, pairs)))
+  expect_nothing_cut_off(
+    each(samples.survey_from("A,B,0"), samples.ring(40), samples.survey_from(pairs))
+  )
 }
 
 // Adds up a list such as "+2 −4", as a surveyor would from the file, and follows it from mark to

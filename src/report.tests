@@ -45,8 +45,7 @@ test "dangling runs are listed, and empty lists are left out" {
 }
 
 test "a long route is wrapped" {
-  rows = List.filled_by(60, at => "M{at},M{(at + 1) % 60},0")
-  measured = samples.survey_from(rows.join(" "))
+  measured = samples.ring(60)
   expect lists(measured, findings.examine(measured, :flat(0)), 800.0).bounds().size().x
     <= list_width
 }
@@ -58,8 +57,7 @@ test "a long list goes on in more columns" {
 }
 
 test "a group of suspects stays in one column, however long" {
-  rows = List.filled_by(90, at => "M{at},M{(at + 1) % 90},1")
-  measured = samples.survey_from(rows.join(" "))
+  measured = samples.ring(90, rise: 1)
   elements = lists(measured, findings.examine(measured, :flat(0)), 800.0).elements
   expect elements.count(element => element.text().contains(">line ")) == 90
   expect elements.all(element => {

@@ -90,3 +90,44 @@ pub fn survey_from(rows: Str) -> Survey {
 pub fn leveled_from(rows: Str) -> Survey {
   survey.parse("from,to,rise_m,length_km\n{rows.replace(" ", "\n")}", needs_lengths: true)
 }
+
+// The names of the two marks that a run joins.
+pub type Pair = (Text, Text)
+
+// A file with a run for each pair, in which all the marks are at one height.
+pub fn flat_file(pairs: [Pair]) -> Text {
+  "from,to,rise_m\n{pairs.map(((from, to)) => "{from},{to},0\n").join("")}"
+}
+
+pub fn flat(pairs: [Pair]) -> Survey { survey.parse(flat_file(pairs)) }
+
+// A square of `side` by `side` marks, each named by its column and row, as in "2-0".
+pub fn mesh(side: Size, has_diagonals: Bool = false) -> List<Pair> {
+  var pairs = List<Pair>()
+  for x in 0..side {
+    for y in 0..side - 1 {
+      pairs.push(("{x}-{y}", "{x}-{y + 1}"))
+      pairs.push(("{y}-{x}", "{y + 1}-{x}"))
+      if has_diagonals and x < side - 1 { pairs.push(("{x}-{y}", "{x + 1}-{y + 1}")) }
+    }
+  }
+
+  pairs
+}
+
+// 33 runs between 20 marks. A, B, F and R hang from the rest by the run from E to F alone.
+pub fn town() -> List<Pair> {
+  letters = "AB CD EF GH GI GJ FK LM EJ HG BF JN OL FA PG AQ RA BR JE ES AF LC ML MO GI CO LE EL "
+    + "OD ET TN NT SP"
+  letters.words().map(pair => ("{pair[..1]}", "{pair[1..]}"))
+}
+
+// One loop, whose runs each have this rise in meters.
+pub fn ring(run_count: Size, rise: Int = 0) -> Survey {
+  survey_from(List.filled_by(run_count, at => "M{at},M{(at + 1) % run_count},{rise}").join(" "))
+}
+
+// A gauge with runs to M0 and on, each of which has a run to the next.
+pub fn fan(spokes: Size) -> Survey {
+  survey_from(List.filled_by(spokes, at => "Gauge,M{at},0 M{at},M{at + 1},0").join(" "))
+}

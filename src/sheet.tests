@@ -42,8 +42,9 @@ test "the list stops short of the limit rather than split a later group" {
 }
 
 test "a thousand left out are written with a comma, in one cell" {
-  ring = List.filled_by(1001, at => "M{at},M{(at + 1) % 1001},1").join(" ")
-  expect rows_below_header(ring, 1000).ends_with("\n,unlisted,,,,,\"1,001 more suspects\"\n")
+  measured = samples.ring(1001, rise: 1)
+  expect csv(measured, findings.examine(measured, :flat(30)), 1000)
+    .ends_with("\n,unlisted,,,,,\"1,001 more suspects\"\n")
 }
 
 // A figure such as "-2.0" or "0.040", in units of its last place.

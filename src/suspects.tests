@@ -132,12 +132,8 @@ test "the same holds for surveys of about 200 lines" {
 
 test "the same holds for a mesh in no order, where many loops are equally short" (seed: u64) {
   var rng = random.new(seed), rows = List<Text>()
-  for x in 0..5 {
-    for y in 0..4 {
-      for (from, to) in [("{x}-{y}", "{x}-{y + 1}"), ("{y}-{x}", "{y + 1}-{x}")] {
-        if rng.below(8) > 0 { rows.push("{from},{to},0.000{rng.below(3)}") }
-      }
-    }
+  for (from, to) in samples.mesh(5) {
+    if rng.below(8) > 0 { rows.push("{from},{to},0.000{rng.below(3)}") }
   }
 
   rows.push("0-0,4-4,0.0015")
