@@ -9,11 +9,16 @@ import ./viewer { Chart, DrawnRun, Region, Spot, approach, distance, end_of, sla
 // A survey, with what was found in it and what its picture shows.
 data Scene { measured: Survey, found: Findings, seen: Chart }
 
-fn scene_of(measured: Survey, tolerance: Size) -> Scene { judged_scene(measured, :flat(tolerance)) }
-
-fn judged_scene(measured: Survey, tolerance: Tolerance) -> Scene {
+// A large chart is much quicker to make without its writing: the names, errors and badges.
+fn Scene.new(measured: Survey, tolerance: Tolerance, has_writing: Bool = true) -> Scene {
   found = findings.examine(measured, tolerance)
-  Scene { measured, found, seen: viewer.chart(picture.svg(measured, found)) }
+  seen = if has_writing {
+    viewer.chart(picture.svg(measured, found))
+  } else {
+    viewer.lone_chart(draw(measured, found, layout.arrange(measured, found)).at(Spot.zero()).xml())
+  }
+
+  Scene { measured, found, seen }
 }
 
 fn Scene.drawn(self, run: Size) -> DrawnRun {
@@ -251,7 +256,7 @@ fn Scene.expect_all_in_place(self) {
 const harbor: [u8] = embed "../examples/harbor.csv"
 
 test "everything is in its place in the example" {
-  scene = scene_of(survey.parse(harbor.utf8() else panic("the example is text")), 30)
+  scene = Scene(survey.parse(harbor.utf8() else panic("the example is text")), :flat(30))
   expect scene.seen.badges.size == 1
   scene.expect_all_in_place()
 }
@@ -259,20 +264,20 @@ test "everything is in its place in the example" {
 const double_run: [u8] = embed "../examples/double_run.csv"
 
 test "everything is in its place in a harbor that was leveled both ways" {
-  scene_of(survey.parse(double_run.utf8() else panic("the example is text")), 30)
+  Scene(survey.parse(double_run.utf8() else panic("the example is text")), :flat(30))
     .expect_all_in_place()
 }
 
 test "leaders keep clear of other labels in a survey that needs many" {
   set_time_limit(300s)
-  scene = scene_of(samples.tangle(u64(each(0..4)), 12, 45), 3)
+  scene = Scene(samples.tangle(u64(each(0..4)), 12, 45), :flat(3))
   expect scene.seen.tags.count(tag => tag.leader is not none) >= 2
   scene.expect_no_leader_through_a_label()
 }
 
 test "everything is in its place with several groups of suspects" {
   scene =
-    scene_of(samples.survey_from("C,D,-0.002 D,A,0 A,B,0.0035 B,C,0 A,C,0.0001 B,Gauge,1"), 30)
+    Scene(samples.survey_from("C,D,-0.002 D,A,0 A,B,0.0035 B,C,0 A,C,0.0001 B,Gauge,1"), :flat(30))
   expect scene.found.suspects == [[2, 3], [4]]
   scene.expect_all_in_place()
 }
@@ -280,7 +285,7 @@ test "everything is in its place with several groups of suspects" {
 test "everything is in its place in a tangled survey" (seed: u64) {
   set_time_limit(300s)
   for (mark_count, run_count) in [(4, 7), (7, 11), (12, 20)] {
-    scene_of(samples.tangle(seed, mark_count, run_count), 3).expect_all_in_place()
+    Scene(samples.tangle(seed, mark_count, run_count), :flat(3)).expect_all_in_place()
   }
 }
 
@@ -288,14 +293,14 @@ test "everything is in its place when the loops are chosen by length" (seed: u64
   set_time_limit(300s)
   for (mark_count, run_count) in [(4, 7), (9, 15)] {
     measured = samples.with_lengths(samples.tangle(seed, mark_count, run_count), seed)
-    judged_scene(measured, :per_root_km(2, 2)).expect_all_in_place()
+    Scene(measured, :per_root_km(2, 2)).expect_all_in_place()
   }
 }
 
 test "no label covers anything but lines, even in a crowded survey" {
   set_time_limit(300s)
   (mark_count, run_count) = each((2, 70), (5, 60), (12, 70))
-  scene = scene_of(samples.tangle(u64(each(0..2)), mark_count, run_count), 3)
+  scene = Scene(samples.tangle(u64(each(0..2)), mark_count, run_count), :flat(3))
   scene.expect_no_label_covered()
   scene.expect_no_arrow_or_badge_covered()
   scene.expect_only_suspects_highlighted()
@@ -305,7 +310,7 @@ test "no label covers anything but lines, even in a crowded survey" {
 test "a repeat that's short of room isn't drawn along the first measurement" {
   rows = "8,10,0 8,7,0 6,4,0 1,2,0 7,1,0 8,11,0 0,4,0 3,10,0 3,11,0 11,9,0 3,0,0 11,10,0 2,5,0 "
     + "8,6,0 1,10,0 11,10,0 7,3,0 9,11,0 5,0,0 5,4,0 6,7,0 9,6,0 6,11,0 5,8,0"
-  scene_of(samples.survey_from(rows), 3).expect_all_in_place()
+  Scene(samples.survey_from(rows), :flat(3)).expect_all_in_place()
 }
 
 test "an error isn't put in a smaller loop that lies across its own" {
@@ -315,15 +320,15 @@ test "an error isn't put in a smaller loop that lies across its own" {
       + "8,10,0 3,9,0",
   )
 
-  scene_of(samples.survey_from(rows), 3).expect_all_in_place()
+  Scene(samples.survey_from(rows), :flat(3)).expect_all_in_place()
 }
 
 test "a long name isn't put nearer to another mark than to its own" {
-  scene_of(samples.tangle(22, 7, 11), 3).expect_all_in_place()
+  Scene(samples.tangle(22, 7, 11), :flat(3)).expect_all_in_place()
 }
 
 test "a loop that's inside another isn't painted over" {
-  scene = scene_of(samples.survey_from("A,B,0 A,B,1 A,B,0 A,B,1 A,B,0 A,B,1"), 3)
+  scene = Scene(samples.survey_from("A,B,0 A,B,1 A,B,0 A,B,1 A,B,0 A,B,1"), :flat(3))
   scene.expect_all_in_place()
   for tag in scene.seen.tags {
     top = scene.seen.regions.last_where(region => region.covers(tag.spot()))
@@ -337,7 +342,7 @@ test "a loop that's inside another isn't painted over" {
 }
 
 test "an error isn't written over an arrowhead" {
-  seen = scene_of(samples.survey_from("A,B,0 ".repeat(6)), 3).seen
+  seen = Scene(samples.survey_from("A,B,0 ".repeat(6)), :flat(3)).seen
   for run in seen.runs {
     expect not seen.tags.any(tag => run.arrow.all(corner => tag.box.distance_to(corner) == 0.0))
   }
@@ -347,7 +352,7 @@ test "two short suspects side by side don't have their badges in one place" {
   rows = "3,6,0 5,6,0.0001 5,2,0 6,4,0 0,3,-0.0001 6,3,0.0001 2,5,-0.0001 2,3,-0.0001 1,4,0.0006 "
     + "1,3,0 2,7,0 3,4,0.0001 7,4,0 5,0,0.0001 1,7,0.0001 0,7,0.0001 7,6,0.0001 2,5,0.0001 "
     + "7,4,-0.0001 6,3,0.0001 4,2,0.0001 1,4,0 2,5,0.0001"
-  scene = scene_of(samples.survey_from(rows), 5)
+  scene = Scene(samples.survey_from(rows), :flat(5))
   scene.expect_only_suspects_highlighted()
   badges = scene.seen.badges
   expect badges.size > 1 and badges.any(badge => badge.leader is not none)
@@ -362,20 +367,12 @@ test "errors don't cover each other when every pair of 12 marks is measured" {
     for to in 0..from { rows.push("M{from},M{to},0") }
   }
 
-  scene_of(samples.survey_from(rows.join(" ")), 3).expect_no_label_covered()
+  Scene(samples.survey_from(rows.join(" ")), :flat(3)).expect_no_label_covered()
 }
 
 test "no run seems to tie a town's dangling part to a loop, or a gauge's marks to each other" {
-  scene_of(each(samples.flat(samples.town()), samples.fan(40)), 30)
+  Scene(each(samples.flat(samples.town()), samples.fan(40)), :flat(30))
     .expect_runs_clear_of_other_marks()
-}
-
-// The chart without its writing, which is much quicker to make.
-fn bare_scene_of(measured: Survey) -> Scene {
-  found = findings.examine(measured, :flat(3))
-  drawn = draw(measured, found, layout.arrange(measured, found))
-  svg = "<g transform='translate(0 0)'></g>{drawn.at(vec2(0.0, 0.0)).xml()}"
-  Scene { measured, found, seen: viewer.chart(svg) }
 }
 
 test "runs keep clear of other marks and of repeats, in a dense survey or at a busy mark" {
@@ -388,7 +385,7 @@ test "runs keep clear of other marks and of repeats, in a dense survey or at a b
     traverse,
     samples.fan(30 + size),
   ] {
-    scene = bare_scene_of(measured)
+    scene = Scene(measured, :flat(3), has_writing: false)
     scene.expect_runs_clear_of_other_marks()
     scene.expect_repeats_apart()
   }
@@ -400,7 +397,7 @@ test "five marks that are leveled monthly have a stroke for each month, and one 
     "A,B,1 B,C,1 C,D,1 D,A,-3 A,Gauge,{if month == 10 { "1.02" } else { "1" }}"
   })
 
-  scene = scene_of(samples.survey_from(rows.join(" ")), 30)
+  scene = Scene(samples.survey_from(rows.join(" ")), :flat(30))
   expect scene.found.suspects == [[54]] and scene.measured.runs[54].line == 56
   scene.expect_repeats_apart()
   scene.expect_runs_clear_of_other_marks()
@@ -415,7 +412,7 @@ test "the repeats are apart in any small network that's leveled again and again"
     survey.Run { ..once.runs[at % once.runs.size], line: at + 2 }
   })
 
-  scene = bare_scene_of(Survey { ..once, runs })
+  scene = Scene(Survey { ..once, runs }, :flat(3), has_writing: false)
   scene.expect_repeats_apart()
   scene.expect_runs_clear_of_other_marks()
 }

@@ -5,12 +5,6 @@ import ./samples
 import ./sheet
 import ./viewer
 
-// The page has the heading, the chart and the lists, in that order.
-fn chart_of(measured: Survey) -> Text {
-  page = svg(measured, findings.examine(measured, :flat(3)))
-  page.split_text("<g transform=").get(2) else panic("there's no chart")
-}
-
 // The line of SVG that draws the measurement on this line of the file.
 fn run_element(picture: Str, line: Int) -> Str {
   (_, some(rest)) = picture.cut_text("<g><title>line {line}: ") else panic("the run is missing")
@@ -19,7 +13,7 @@ fn run_element(picture: Str, line: Int) -> Str {
 
 test "every mark, run and loop is drawn as what it is" (sample: samples.Sample) {
   measured = samples.survey_of(sample)
-  picture = chart_of(measured)
+  picture = viewer.source(svg(measured, findings.examine(measured, :flat(3))), :chart)
   expect not picture.contains("NaN") and not picture.contains("inf")
   expect picture.count("<circle class='mark'") == measured.marks.size
 
@@ -49,7 +43,7 @@ test "each loop is labeled with its error, each mark with its name, and each sus
 ) {
   measured = samples.survey_of(sample)
   found = findings.examine(measured, :flat(3))
-  picture = chart_of(measured)
+  picture = viewer.source(svg(measured, found), :chart)
   for index, closure in found.closures {
     (before, some(after)) = picture.cut_text(">L{index + 1}</text>") else panic("no label")
     expect after.cut_text("</g>").0.ends_with(">{wording.signed_millimeters(closure.error)}</text>")

@@ -1,47 +1,43 @@
+import ./picture
 import ./samples
 import ./tolerance { Tolerance }
+import ./viewer
 
-// The words of the lists, with a bar after each line.
-fn listed(rows: Str, limit: Limit? = none) -> Text {
-  listed_for(samples.survey_from(rows), :flat(30), limit)
-}
-
-fn listed_for(measured: Survey, tolerance: Tolerance, limit: Limit? = none) -> Text {
-  elements = lists(measured, findings.examine(measured, tolerance), 800.0, limit).elements
-  lines = elements.map(element => "{element.text().cut_text("</text>").0.cut_last('>').1 else ""}|")
-  lines.join("")
+// What the picture's lists say, with a bar between lines.
+fn lists_of(measured: Survey, tolerance: Tolerance = :flat(30), limit: Limit? = none) -> Text {
+  viewer.listed(picture.svg(measured, findings.examine(measured, tolerance), limit)).join("|")
 }
 
 test "suspects that can't be told apart are listed under one name" {
-  text = listed("A,B,0.0035 B,C,0 C,D,-0.002 D,A,0 A,C,0.0001")
+  text = lists_of(samples.survey_from("A,B,0.0035 B,C,0 C,D,-0.002 D,A,0 A,C,0.0001"))
   expect text.contains(
     "|S1|The loops can&#39;t tell these 2 apart:|line 2: A → B, +0.0035 m|line 3: B → C, 0.0000 m|S2|line 6: A → C, +0.0001 m|Loops|"
   )
 }
 
 test "a shortened list has whole groups, and ends with how many are left out" {
-  rows = "A,B,0.0035 B,C,0 C,D,-0.002 D,A,0 A,C,0.0001"
-  expect listed(rows, 1).contains(" within|tolerance.|3 more suspects|Loops|")
-  expect listed(rows, 2).contains("m|line 3: B → C, 0.0000 m|1 more suspect|Loops|")
-  expect listed(rows, 3) == listed(rows)
+  measured = samples.survey_from("A,B,0.0035 B,C,0 C,D,-0.002 D,A,0 A,C,0.0001")
+  expect lists_of(measured, limit: 1).contains(" within|tolerance.|3 more suspects|Loops|")
+  expect lists_of(measured, limit: 2).contains("m|line 3: B → C, 0.0000 m|1 more suspect|Loops|")
+  expect lists_of(measured, limit: 3) == lists_of(measured)
 }
 
 test "a loop's entry has what's needed to add it up by hand" {
-  expect listed("A,B,1 B,C,0.5 A,C,1.496")
-    .ends_with("|L1|+4.0 mm, out of tolerance|A → B → C → A|lines +2 +3 −4|")
+  expect lists_of(samples.survey_from("A,B,1 B,C,0.5 A,C,1.496"))
+    .ends_with("|L1|+4.0 mm, out of tolerance|A → B → C → A|lines +2 +3 −4")
 }
 
 test "when loops are judged by length, each entry has its length and allowance" {
   measured = samples.leveled_from("A,B,1,0.9 B,C,0.5,0.75 A,C,1.495,0.6 A,G,1,0.02 G,A,-1.002,0.02")
-  expect listed_for(measured, :per_root_km(40, none)).ends_with(
+  expect lists_of(measured, :per_root_km(40, none)).ends_with(
     "|L1|+5.0 mm|2.250 km, allowed ±6.0 mm|A → B → C → A|lines +2 +3 −4"
-      + "|L2|−2.0 mm, out of tolerance|0.040 km, allowed ±0.8 mm|A → G → A|lines +5 +6|"
+      + "|L2|−2.0 mm, out of tolerance|0.040 km, allowed ±0.8 mm|A → G → A|lines +5 +6"
   )
 }
 
 test "dangling runs are listed, and empty lists are left out" {
-  text = listed("A,Gauge,-2")
-  expect text.starts_with("Dangling runs|") and text.ends_with("|line 2: A → Gauge, −2.0000 m|")
+  text = lists_of(samples.survey_from("A,Gauge,-2"))
+  expect text.starts_with("Dangling runs|") and text.ends_with("|line 2: A → Gauge, −2.0000 m")
 }
 
 test "a long route is wrapped" {

@@ -37,12 +37,9 @@ fn expect_only_shortened(measured: Survey, found: Findings, limit: Limit) {
   expect short.contains(". {listed + left_out} measurements are suspect.")
 
   // The heading and the chart may move on the page, and are otherwise the same.
-  for panel in [1, 2] { expect contents(short, panel) == contents(whole, panel) }
-}
-
-fn contents(svg: Str, panel: Int) -> Text {
-  group = svg.split_text("<g transform=").get(panel) else panic("there's no such panel")
-  group.cut('>').1 else panic("a tag isn't closed")
+  for panel in [viewer.Panel.heading, :chart] {
+    expect viewer.source(short, panel) == viewer.source(whole, panel)
+  }
 }
 
 test "a limit only shortens the lists of suspects, and never splits a group" (seed: u64) {

@@ -32,9 +32,21 @@ pub data Chart {
   names: List<Name> = [],
 }
 
-// The page has the heading, the chart and the lists, in that order.
-pub fn chart(svg: Str) -> Chart {
-  elements = panels(svg)[1]
+// The parts of the page, in the file's order.
+pub type Panel = heading | chart | lists
+
+// A panel's own SVG, which is the same wherever it is on the page.
+pub fn source(svg: Str, panel: Panel) -> Text {
+  group = svg.split_text("<g transform=").get(1 + Int(panel)) else panic("there's no such panel")
+  group.cut('>').1 else panic("a tag isn't closed")
+}
+
+pub fn chart(svg: Str) -> Chart { read_chart(panels(svg)[Int(Panel.chart)]) }
+
+// Reads a chart that isn't on a page.
+pub fn lone_chart(svg: Str) -> Chart { read_chart(panels(svg)[0]) }
+
+fn read_chart(elements: [Element]) -> Chart {
   var seen = Chart {}
   for at, element in elements {
     rest = elements[at + 1..]
@@ -58,7 +70,9 @@ pub fn chart(svg: Str) -> Chart {
 
 // The lines of text in the lists beside the chart, from the top.
 pub fn listed(svg: Str) -> List<Text> {
-  panels(svg)[2].filter(element => element.name == "text").map(element => element.text)
+  panels(svg)[Int(Panel.lists)]
+    .filter(element => element.name == "text")
+    .map(element => element.text)
 }
 
 // The part of the plane that the file shows.
@@ -280,9 +294,8 @@ pub fn Region.covers(self, spot: Spot) -> Bool {
 }
 
 test "an arc goes the way that its flags say" {
-  seen = chart(
-    "<g transform='translate(0 0)'></g><g transform='translate(5 5)'>"
-      + "<path class='loop' d='M0 0A10 10 0 0 1 10 10L0 10Z'/></g>"
+  seen = lone_chart(
+    "<g transform='translate(5 5)'><path class='loop' d='M0 0A10 10 0 0 1 10 10L0 10Z'/></g>"
   )
   region = seen.regions[0]
   expect approach(region.trace, vec2(12.07, 7.93)).gap < slack
