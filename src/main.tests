@@ -66,6 +66,15 @@ test "nor do ditto marks in several columns" with scenarios {
   })
 }
 
+test "nor does a quote that's left open, and closed by an inch mark" with scenarios {
+  input = "from,to,rise_m,note\nQuay,Church,1.0000,dry\nChurch,Quay,-1.0000,\"windy\n"
+    + "Quay,Church,1.0500,pipe 6\"\n"
+  with_tool(() => {
+    expect run_command("--sheet", input: input)
+      == refusal(1, "line 3: a quote, such as a ditto mark, runs on into the next measurement")
+  })
+}
+
 test "real quoted notes are read, even over several lines" with scenarios {
   input = "{logbook}Church,Quay,-1.0000,5 Jan,\"No 2, No 3\",\"windy,\nsecond try\"\n"
     + "Quay,Church,1.0500,5 Jan,\"pipe 6\"\"\",rain\n"

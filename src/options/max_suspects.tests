@@ -30,6 +30,24 @@ test "--max-suspects lists the first suspects, and says how many more there are"
   })
 }
 
+test "--max-suspects gives only the count if the first group is too large" with scenarios {
+  input = "from,to,rise_m\nQuay,Church,6.6590\nChurch,Bridge,-3.8358\nQuay,Bridge,2.8198\n"
+    + "Bridge,Pier,-1.6763\nPier,Quay,-1.1450\n"
+  rows = """
+    L1,out,3.4,3.0,,2 3 -4,Quay > Church > Bridge > Quay
+    L2,ok,-1.5,3.0,,4 5 6,Quay > Bridge > Pier > Quay
+    ,unlisted,,,,,3 more suspects
+
+    """
+
+  with_tool(() => {
+    expect run_command("--sheet --max-suspects 1", input: input) == CommandResult {
+      stdout: sheet_header + rows,
+      stderr: "1 of 2 loops is outside ±3.0 mm. 3 measurements are suspect.\n",
+    }
+  })
+}
+
 test "--max-suspects works with the other options" with scenarios {
   measurements = """
     from,to,rise_m,length_km

@@ -96,8 +96,23 @@ test "--out spares a survey whose header has a flaw of its own" with scenarios {
   })
 }
 
-test "a failed save is reported" with scenarios {
-  with_tool(() => { expect run_command("in.csv -o no/out.svg").exit_code == 3 })
+const gauge_tie = "from,to,rise_m\nQuay,Gauge,-1.6423\nGauge,Quay,1.6420\n"
+
+test "an older survey is left untouched, and no sheet is printed" with scenarios {
+  older = "From,To,Rise_m,To\nQuay,Church,6.6576,Church\n"
+  with_tool(() => {
+    scenarios.write_file("old.csv", older)
+    expect run_command("--sheet --out old.csv", input: gauge_tie) == refusal_to_overwrite()
+    expect read_file("old.csv") == older
+  })
+}
+
+test "a failed save is reported by the file's name" with scenarios {
+  with_tool(() => {
+    result = run_command("{each("in.csv", "--sheet")} --out missing/chart.svg", input: gauge_tie)
+    expect result.exit_code == 3 and result.stdout == ""
+    expect result.stderr.contains("missing/chart.svg")
+  })
 }
 
 test "--sheet with --out saves the picture too" with scenarios {
