@@ -4,6 +4,7 @@ import vectors { vec2 }
 import ./findings { Findings }
 import ./geometry { Arc, Point, Rect }
 import ./loops { Step }
+import ./repeats
 import ./sketch { Sketch }
 import ./spacing
 import ./survey { Run, Survey }
@@ -25,9 +26,12 @@ pub fn arrange(survey: Survey, found: Findings) -> Layout {
   best_attempt(bare, findings.examine(bare, :flat(0)))
 }
 
-// A run has only two sides. A repeated measurement fits anywhere.
+// A run has only two sides. Pairs of repeats don't count, since they're nested like an onion's
+// skins.
 fn can_lie_side_by_side(findings: Findings) -> Bool {
-  findings.loops_of_run.all(on => on.count(index => findings.closures[index].steps.size > 2) <= 2)
+  findings.loops_of_run.all(on => {
+    on.count(index => not repeats.is_pair(findings.closures[index].steps)) <= 2
+  })
 }
 
 // An early arc can crowd a later one, so this keeps the best of several attempts. A large survey
@@ -37,7 +41,7 @@ fn best_attempt(survey: Survey, findings: Findings) -> Layout {
   attempts = List.filled_by(count, seed => attempt(survey, findings, u64(seed)))
   best = attempts.min_by(each => each.cost) else panic("there was an attempt")
   var layout = copy best.layout
-  layout.pack(best.networks, findings)
+  layout.pack(best.networks, survey, findings)
   layout
 }
 
@@ -137,12 +141,12 @@ fn Network.contact(edit self, index: Size) -> edit Contact {
 }
 
 // A loop that needs just one arc can't wall in another, so those come first, and those that fill a
-// notch before those that stick out. A repeated measurement fits anywhere, so it can wait.
+// notch before those that stick out. A pair of repeats adds no mark, so it can wait.
 fn Network.next_loop(self, findings: Findings) -> Size? {
   var best: (Size, Bool, Bool, Int, Int, Int, Size)? = none
   for index, contact in @touching_loops {
     steps = findings.closures[index].steps
-    is_repeat = steps.size == 2
+    is_repeat = repeats.is_pair(steps)
     turn = if is_repeat and contact.runs > 0 { turn_of_repeat(steps, findings) } else { 0 }
     arcs_needed = contact.marks - contact.runs
     rank = (turn, contact.runs == 0, is_repeat, arcs_needed, -contact.runs, contact.since, index)
@@ -161,10 +165,10 @@ fn turn_of_repeat(steps: [Step], findings: Findings) -> Size {
 }
 
 // Makes room in each network if it's cramped, turns it to lie flat, and sets them out in rows.
-fn Layout.pack(edit self, networks: [Network], findings: Findings) {
+fn Layout.pack(edit self, networks: [Network], survey: Survey, findings: Findings) {
   var areas = List<Rect>()
   for network in networks {
-    @make_room(network, findings)
+    @make_room(network, survey, findings)
     points = network.marks.map(mark => @marks[mark])
       + geometry.outline(network.runs.map(run => @arcs[run]))
     turn = flattest_turn(points)
@@ -185,13 +189,29 @@ fn Layout.pack(edit self, networks: [Network], findings: Findings) {
   }
 }
 
-fn Layout.make_room(edit self, network: Network, findings: Findings) {
+fn Layout.make_room(edit self, network: Network, survey: Survey, findings: Findings) {
   zoom = @zoom(network, findings)
   @move(network, point => point.scale(zoom))
   runs = network.runs.keys()
-  spaced = spacing.spread(runs.map(run => @arcs[run]))
+  spaced =
+    spacing.spread(runs.map(run => @arcs[run]), repeats.among(@runs_as_seen(network, survey)))
   for at, run in runs { @arcs[run] = spaced.arcs[at] }
   @move(network, point => point.scale(spaced.zoom))
+}
+
+// Around a mark with hundreds of runs, other marks can land on the very same spot. They look like
+// one mark, so their runs have to be kept apart as if they were repeats.
+fn Layout.runs_as_seen(self, network: Network, survey: Survey) -> List<Run> {
+  by_spot = network.marks.keys().sorted_by(mark => (@marks[mark].x, @marks[mark].y))
+  var seen_as = Map<Size, Size>()
+  for stack in by_spot.chunks_by(mark => @marks[mark]) {
+    for mark in stack { seen_as[mark] = stack[0] }
+  }
+
+  network.runs.map(at => {
+    run = survey.runs[at]
+    Run { ..run, from: seen_as[run.from], to: seen_as[run.to] }
+  })
 }
 
 // Enlarges a network whose shortest run or narrowest loop has no room for a label, up to a point.

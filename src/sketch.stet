@@ -5,6 +5,7 @@ import ./board { Board }
 import ./findings { Findings }
 import ./geometry { Arc, Point, Segment }
 import ./loops { Step }
+import ./repeats
 import ./shapes { Shape }
 import ./survey { Run, Survey }
 
@@ -146,7 +147,7 @@ fn Sketch.best_ring(self, stretch: [Step]) -> Shape {
 }
 
 // How much of a gap a ring may take, so that what's still to come at its mark fits beside it. A
-// network's first loop stays a circle, unless it's just one of several repeated measurements.
+// network's first loop stays a circle, unless it's just one of several pairs of repeats.
 fn Sketch.portion_for(self, stretch: [Step]) -> F64 {
   mark = stretch[0].start(@runs)
   drawn = @headings(mark).size
@@ -154,7 +155,7 @@ fn Sketch.portion_for(self, stretch: [Step]) -> F64 {
   // A dangling run counts twice, since it needs room on both sides.
   dangling = @exits[mark].count(step => @arcs[step.run] is none and @findings.is_dangling(step.run))
   if drawn > 0 { return 2.0 / F64(@exits[mark].size - drawn + dangling) }
-  if stretch.size > 2 { return 1.0 }
+  if not repeats.is_pair(stretch) { return 1.0 }
   1.0 / F64(max(@neighbors(mark).size, @neighbors(stretch[0].end(@runs)).size))
 }
 
@@ -185,14 +186,14 @@ fn Sketch.best_ear(
 
   after = 1 + (whole_loop.find(stretch[0]) else panic("the stretch is part of the loop"))
   rest = (whole_loop[after..] + whole_loop[..after]).filter_map(step => @arc_along(step))
-  is_repeat = whole_loop.size == 2
-  nearby = if is_repeat { @marks_near(whole_loop) } else { [] }
+  is_pair = repeats.is_pair(whole_loop)
+  nearby = if is_pair { @marks_near(whole_loop) } else { [] }
   @cheapest(options, is_tied_at_end: true, shape => {
     corners = geometry.outline(shape.arcs + rest)
     turn = geometry.signed_area(corners).sign()
     last = stretch.size - 1
-    squeeze = @squeeze(stretch[0], shape.arcs[0], turn, is_repeat)
-      + @squeeze(stretch[last].reversed(), shape.arcs[last].reversed(), -turn, is_repeat)
+    squeeze = @squeeze(stretch[0], shape.arcs[0], turn, is_pair)
+      + @squeeze(stretch[last].reversed(), shape.arcs[last].reversed(), -turn, is_pair)
 
     // An ear on the wrong side would put its loop on top of a neighbor, or right around it.
     overlaps = clockwise(whole_loop, turn).any(side => @filled_sides.has(side))
@@ -207,13 +208,13 @@ fn clockwise(steps: [Step], turn: F64) -> List<Step> {
 }
 
 // The cost of taking more than a fair share of the angle at a mark where other loops are still to
-// come. `turn` is 1 if the new loop lies clockwise of the arc, and otherwise -1. A repeat is
-// drawn late, so it leaves room for all that still has to hang from the mark.
-fn Sketch.squeeze(self, step: Step, arc: Arc, turn: F64, is_repeat: Bool) -> F64 {
+// come. `turn` is 1 if the new loop lies clockwise of the arc, and otherwise -1. A pair of
+// repeats is drawn late, so it leaves room for all that still has to hang from the mark.
+fn Sketch.squeeze(self, step: Step, arc: Arc, turn: F64, is_pair: Bool) -> F64 {
   mark = step.start(@runs)
   waiting = @exits[mark].count(other => {
     if other == step or @arcs[other.run] is not none { return false }
-    (is_repeat and @marks[other.end(@runs)] is none) or @needs_an_angle(other.run)
+    (is_pair and @marks[other.end(@runs)] is none) or @needs_an_angle(other.run)
   })
 
   angles = @headings(mark).map(heading => (turn * (heading - arc.heading(0.0))).floor_mod(tau))
@@ -224,9 +225,10 @@ fn Sketch.squeeze(self, step: Step, arc: Arc, turn: F64, is_repeat: Bool) -> F64
   12.0 * max(0.0, (min(taken, tau / 5.0) / share).ln()).powi(2)
 }
 
-// A dangling run or a repeated measurement can be slipped in anywhere.
+// A run that dangles, or is only in pairs of repeats, takes whatever angle is left. If that's too
+// little, spacing.stet makes room for it afterward.
 fn Sketch.needs_an_angle(self, run: Size) -> Bool {
-  @findings.loops_of_run[run].any(index => @findings.closures[index].steps.size > 2)
+  @findings.loops_of_run[run].any(index => not repeats.is_pair(@findings.closures[index].steps))
 }
 
 // The directions in which the runs that are drawn leave a mark.

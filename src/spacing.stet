@@ -36,19 +36,22 @@ const cell_size = 48.0
 // The arcs have the ends that they had, and are clear once they're enlarged by `zoom`.
 pub data Spaced { arcs: List<Arc>, zoom: F64 }
 
-pub fn spread(arcs: [Arc]) -> Spaced {
-  var room = Room.new(arcs), cramped = List.filled_by(arcs.size, run => Size(run))
+// What a run has to keep clear of.
+type Obstacles = marks_and_repeats | only_marks
+
+// `repeats` are positions in `arcs`.
+pub fn spread(arcs: [Arc], repeats: Set<Size>) -> Spaced {
+  var room = Room.new(arcs, repeats), cramped = List.filled_by(arcs.size, run => Size(run))
   var total_length = 0.0
   for arc in arcs { total_length += arc.length() }
   for (zoom, swing) in rounds {
     if zoom * total_length <= max_total_length { room.zoom = zoom }
-    cramped = room.clear(cramped, swing)
+    cramped = room.clear(cramped, swing, :marks_and_repeats)
     if cramped.is_empty() { break }
   }
 
   // With no room for both, a false tie is worse than a repeat that's hard to see.
-  (room.repeats, room.middles) = (Set(), Map())
-  _ = room.clear(cramped, pi)
+  _ = room.clear(cramped, pi, :only_marks)
   Spaced { arcs: room.arcs, zoom: room.zoom }
 }
 
@@ -66,8 +69,8 @@ data Room {
   lines: Map<Cell, List<Size>> = Map(),
 }
 
-fn Room.new(arcs: [Arc]) -> Room {
-  var room = Room { arcs: copy arcs, repeats: repeats_among(arcs) }
+fn Room.new(arcs: [Arc], repeats: Set<Size>) -> Room {
+  var room = Room { arcs: copy arcs, repeats }
   for run, arc in arcs {
     room.put(run, arc)
     for mark in [arc.from, arc.to] {
@@ -76,18 +79,6 @@ fn Room.new(arcs: [Arc]) -> Room {
   }
 
   room
-}
-
-// The runs that join the same two marks as another.
-fn repeats_among(arcs: [Arc]) -> Set<Size> {
-  var first = Map<List<u64>, Size>(), repeats = Set<Size>()
-  for run, arc in arcs {
-    ends = [arc.from, arc.to].sorted_by(end => (end.x, end.y))
-    other = first.get_or_insert(ends.flat_map(end => [end.x.bits(), end.y.bits()]), run)
-    if other != run { repeats.extend([other, run]) }
-  }
-
-  repeats
 }
 
 fn Room.put(edit self, run: Size, arc: Arc) {
@@ -111,22 +102,26 @@ fn cells_around(spot: Point) -> List<Cell> {
 
 // Returns the runs that are still cramped. A run only moves to where it's in nobody's way, so one
 // that's clear stays clear.
-fn Room.clear(edit self, runs: [Size], swing: F64) -> List<Size> {
+fn Room.clear(edit self, runs: [Size], swing: F64, obstacles: Obstacles) -> List<Size> {
   var stuck = List<Size>()
   for run in runs {
-    if @is_clear(run, @arcs[run]) { continue }
-    if @nearest_clear(run, swing) is some(arc) { @put(run, arc) } else { stuck.push(run) }
+    if @is_clear(run, @arcs[run], obstacles) { continue }
+    if @nearest_clear(run, swing, obstacles) is some(arc) {
+      @put(run, arc)
+    } else {
+      stuck.push(run)
+    }
   }
 
   stuck
 }
 
-fn Room.nearest_clear(self, run: Size, swing: F64) -> Arc? {
+fn Room.nearest_clear(self, run: Size, swing: F64, obstacles: Obstacles) -> Arc? {
   arc = @arcs[run]
   for step in 1..=(swing / bend_step).to_int_clamped() {
     for side in [1.0, -1.0] {
       bent = Arc { ..arc, bend: arc.bend + side * bend_step * F64(step) }
-      if bent.bend.abs() <= max_bend and @is_clear(run, bent) { return bent }
+      if bent.bend.abs() <= max_bend and @is_clear(run, bent, obstacles) { return bent }
     }
   }
 
@@ -134,9 +129,12 @@ fn Room.nearest_clear(self, run: Size, swing: F64) -> Arc? {
 }
 
 // Whether the run could be drawn as this arc.
-fn Room.is_clear(self, run: Size, arc: Arc) -> Bool {
-  (not @repeats.has(run) or @is_alone_at(run, arc.at(0.5)))
-    and cells_along(arc).all(cell => @misses_marks(arc, cell) and @misses_middles(run, arc, cell))
+fn Room.is_clear(self, run: Size, arc: Arc, obstacles: Obstacles) -> Bool {
+  match obstacles {
+    :only_marks => cells_along(arc).all(cell => @misses_marks(arc, cell))
+    :marks_and_repeats => (not @repeats.has(run) or @is_alone_at(run, arc.at(0.5)))
+      and cells_along(arc).all(cell => @misses_marks(arc, cell) and @misses_middles(run, arc, cell))
+  }
 }
 
 fn Room.is_alone_at(self, run: Size, middle: Point) -> Bool {
