@@ -3,6 +3,7 @@ import math { pi }
 import vectors { vec2 }
 import ./findings { Findings }
 import ./geometry { Arc, Point, Rect }
+import ./growth { Network }
 import ./loops { Step }
 import ./repeats
 import ./sketch { Sketch }
@@ -26,8 +27,7 @@ pub fn arrange(survey: Survey, found: Findings) -> Layout {
   best_attempt(bare, findings.examine(bare, :flat(0)))
 }
 
-// A run has only two sides. Pairs of repeats don't count, since they're nested like an onion's
-// skins.
+// A run has only two sides. Pairs of repeats don't count, since they can lie one around another.
 fn can_lie_side_by_side(findings: Findings) -> Bool {
   findings.loops_of_run.all(on => {
     on.count(index => not repeats.is_pair(findings.closures[index].steps)) <= 2
@@ -48,120 +48,18 @@ fn best_attempt(survey: Survey, findings: Findings) -> Layout {
 data Attempt { layout: Layout, networks: List<Network>, cost: F64 }
 
 fn attempt(survey: Survey, findings: Findings, seed: u64) -> Attempt {
-  var drawing = Sketch.new(survey, findings, seed), networks = List<Network>()
-  for index, closure in findings.closures {
-    mark = closure.steps[0].start(survey.runs)
-    if drawing.marks[mark] is none {
-      networks.push(grow(edit drawing, survey, findings, mark, index))
-    }
-  }
-
-  for mark in 0..survey.marks.size {
-    if drawing.marks[mark] is none {
-      networks.push(grow(edit drawing, survey, findings, mark, none))
-    }
-  }
-
+  var sketch = Sketch.new(survey, findings, seed)
+  networks = growth.grow_all(edit sketch, survey, findings)
   layout = Layout {
-    marks: drawing.marks.map(point => point else panic("each mark is in a network")),
-    arcs: drawing.arcs.map(arc => arc else panic("each run is on a loop or dangles")),
+    marks: sketch.marks.map(point => point else panic("each mark is in a network")),
+    arcs: sketch.arcs.map(arc => arc else panic("each run is on a loop or dangles")),
   }
 
-  Attempt { layout, networks, cost: drawing.cost }
+  Attempt { layout, networks, cost: sketch.cost }
 }
 
 pub fn Layout.arcs_along(self, steps: [Step]) -> List<Arc> {
   steps.map(step => if step.is_forward { @arcs[step.run] } else { @arcs[step.run].reversed() })
-}
-
-// The part of one network that's drawn, and what could be attached to it next.
-data Network {
-  marks: Set<Size> = Set(),
-  runs: Set<Size> = Set(),
-  touching_loops: Map<Size, Contact> = Map(),
-  spurs: Deque<Step> = Deque(),
-}
-
-// How much of a loop is drawn already.
-data Contact { marks: Int = 0, runs: Int = 0, since: Int }
-
-fn grow(
-  edit drawing: Sketch,
-  survey: Survey,
-  findings: Findings,
-  first_mark: Size,
-  first_loop: Size?,
-) -> Network {
-  var network = Network {}, next_loop = first_loop
-  drawing.begin_network(first_mark)
-  network.note_mark(first_mark, drawing.exits[first_mark], findings)
-  loop {
-    var steps = List<Step>()
-    if next_loop is some(index) {
-      drawing.attach_loop(index)
-      steps = findings.closures[index].steps
-    } else {
-      spur = network.spurs.pop_front() else return network
-      if network.runs.has(spur.run) { continue }
-      drawing.attach_spur(spur)
-      steps = [spur]
-    }
-
-    for step in steps {
-      end = step.end(survey.runs)
-      network.note_mark(end, drawing.exits[end], findings)
-      network.note_run(step.run, findings)
-    }
-
-    if next_loop is some(index) { _ = network.touching_loops.swap_remove(index) }
-    next_loop = network.next_loop(findings)
-  }
-}
-
-fn Network.note_mark(edit self, mark: Size, exits: [Step], findings: Findings) {
-  if @marks.has(mark) { return }
-  @marks.add(mark)
-  var through = Set<Size>()
-  for step in exits {
-    through.add_all(findings.loops_of_run[step.run])
-    if findings.is_dangling(step.run) { @spurs.push_back(step) }
-  }
-
-  for index in through { @contact(index).marks += 1 }
-}
-
-fn Network.note_run(edit self, run: Size, findings: Findings) {
-  if @runs.has(run) { return }
-  @runs.add(run)
-  for index in findings.loops_of_run[run] { @contact(index).runs += 1 }
-}
-
-fn Network.contact(edit self, index: Size) -> edit Contact {
-  @touching_loops.get_or_insert(index, Contact { since: @runs.size })
-}
-
-// A loop that needs just one arc can't wall in another, so those come first, and those that fill a
-// notch before those that stick out. A pair of repeats adds no mark, so it can wait.
-fn Network.next_loop(self, findings: Findings) -> Size? {
-  var best: (Size, Bool, Bool, Int, Int, Int, Size)? = none
-  for index, contact in @touching_loops {
-    steps = findings.closures[index].steps
-    is_repeat = repeats.is_pair(steps)
-    turn = if is_repeat and contact.runs > 0 { turn_of_repeat(steps, findings) } else { 0 }
-    arcs_needed = contact.marks - contact.runs
-    rank = (turn, contact.runs == 0, is_repeat, arcs_needed, -contact.runs, contact.since, index)
-    if best is some(leader) and leader < rank { continue }
-    best = rank
-  }
-
-  (try best).6
-}
-
-// Many repeats of one pair would take all the room at their marks. So they go after the other
-// loops, and in the file's order, in which the pairs usually take turns.
-fn turn_of_repeat(steps: [Step], findings: Findings) -> Size {
-  is_one_of_many = steps.any(step => findings.loops_of_run[step.run].size > 6)
-  if is_one_of_many { max(steps[0].run, steps[1].run) } else { 0 }
 }
 
 // Makes room in each network if it's cramped, turns it to lie flat, and sets them out in rows.
