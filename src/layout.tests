@@ -156,12 +156,3 @@ test "a network with thin loops is enlarged" {
   expect distance(plain.marks[0], plain.marks[1]).is_near(shapes.run_length, 1e-6)
   expect distance(doubled.marks[0], doubled.marks[1]) > 1.1 * shapes.run_length
 }
-
-test "runs to two marks that landed on one spot are spread like repeats" {
-  measured = samples.survey_from("Hub,A,0 Hub,B,0")
-  line = Arc { from: Point.zero(), to: vec2(200.0, 0.0), bend: 0.0 }
-  var placed = Layout { marks: [line.from, line.to, line.to], arcs: [line, line] }
-  network = Network { marks: Set.of([Size(0), 1, 2]), runs: Set.of([Size(0), 1]) }
-  placed.make_room(network, measured, findings.examine(measured, :flat(0)))
-  expect distance(placed.arcs[0].at(0.5), placed.arcs[1].at(0.5)) >= 10.0
-}

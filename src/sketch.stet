@@ -190,34 +190,34 @@ fn Sketch.best_ear(
   nearby = if is_pair { @marks_near(whole_loop) } else { [] }
   @cheapest(options, is_tied_at_end: true, shape => {
     corners = geometry.outline(shape.arcs + rest)
-    turn = geometry.signed_area(corners).sign()
+    winding = geometry.signed_area(corners).sign()
     last = stretch.size - 1
-    squeeze = @squeeze(stretch[0], shape.arcs[0], turn, is_pair)
-      + @squeeze(stretch[last].reversed(), shape.arcs[last].reversed(), -turn, is_pair)
+    squeeze = @squeeze(stretch[0], shape.arcs[0], winding, is_pair)
+      + @squeeze(stretch[last].reversed(), shape.arcs[last].reversed(), -winding, is_pair)
 
     // An ear on the wrong side would put its loop on top of a neighbor, or right around it.
-    overlaps = clockwise(whole_loop, turn).any(side => @filled_sides.has(side))
+    overlaps = clockwise(whole_loop, winding).any(side => @filled_sides.has(side))
       or nearby.any(point => geometry.encloses(corners, point))
     squeeze + if overlaps { overlap_cost } else { 0.0 }
   })
 }
 
-// `turn` is positive if the steps go clockwise already.
-fn clockwise(steps: [Step], turn: F64) -> List<Step> {
-  if turn > 0.0 { steps } else { steps.map(step => step.reversed()) }
+// `winding` is positive if the steps go clockwise already.
+fn clockwise(steps: [Step], winding: F64) -> List<Step> {
+  if winding > 0.0 { steps } else { steps.map(step => step.reversed()) }
 }
 
 // The cost of taking more than a fair share of the angle at a mark where other loops are still to
-// come. `turn` is 1 if the new loop lies clockwise of the arc, and otherwise -1. A pair of
+// come. `winding` is 1 if the new loop lies clockwise of the arc, and otherwise -1. A pair of
 // repeats is drawn late, so it leaves room for all that still has to hang from the mark.
-fn Sketch.squeeze(self, step: Step, arc: Arc, turn: F64, is_pair: Bool) -> F64 {
+fn Sketch.squeeze(self, step: Step, arc: Arc, winding: F64, is_pair: Bool) -> F64 {
   mark = step.start(@runs)
   waiting = @exits[mark].count(other => {
     if other == step or @arcs[other.run] is not none { return false }
     (is_pair and @marks[other.end(@runs)] is none) or @needs_an_angle(other.run)
   })
 
-  angles = @headings(mark).map(heading => (turn * (heading - arc.heading(0.0))).floor_mod(tau))
+  angles = @headings(mark).map(heading => (winding * (heading - arc.heading(0.0))).floor_mod(tau))
   if waiting == 0 or angles.is_empty() { return 0.0 }
   var taken = tau, left = tau
   for angle in angles { (taken, left) = (min(taken, angle), min(left, tau - angle)) }
