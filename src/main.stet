@@ -7,6 +7,7 @@ import csv
 import io
 import system
 import ./findings { Findings }
+import ./mistakes { BadLine }
 import ./picture
 import ./sheet
 import ./shortlist { Limit }
@@ -64,7 +65,7 @@ fn read_input(file: cli.File?) -> List<u8> {
 fn parse_survey(input: [u8], needs_lengths: Bool) -> Survey {
   survey.parse(survey.decode(input), needs_lengths) catch e {
     message = match e {
-      survey.BadLine(bad) => "line {bad.line}: {bad.mistake.message}"
+      BadLine(bad) => "line {bad.line}: {bad.mistake.message}"
       csv.ParseError(bad) => "{bad}"
     }
 

@@ -1,6 +1,8 @@
 // A survey's marks and measurements, and how they're read from CSV.
 import csv
-import unicode
+import ./marks { Marks }
+import ./mistakes { BadLine, Mistake }
+import ./quotes
 
 // Four places make its `units` whole tenths of a millimeter.
 pub type Meters = Decimal(4)
@@ -18,22 +20,6 @@ pub data Run { from: Size, to: Size, rise: Int, line: Size, length: Length = 0 }
 // Marks and runs are both in the order in which the file first mentions them.
 pub data Survey { marks: List<Text>, runs: List<Run> }
 
-pub table Mistake | message: Str {
-  not_utf8        | "the text isn't UTF-8"
-  missing_column  | "the header must name the columns from, to and rise_m"
-  no_lengths      | "the header must name the column length_km, which --per-root-km needs"
-  no_runs         | "there are no measurements below the header"
-  stray_quote     | "a quote, such as a ditto mark, runs on into the next measurement"
-  blank_name      | "a mark has no name"
-  unprintable     | "a mark's name has a control character"
-  same_mark       | "a measurement must join two different marks"
-  bad_rise        | "rise_m must be a number of meters with at most 4 decimals, such as -1.2045"
-  bad_length      | "length_km must be a number above 0 and at most 50, with at most 3 decimals"
-}
-
-pub data BadLine { line: Size, mistake: Mistake }
-
-const cell_ends = ascii_set(",\n")
 const line_ends = ascii_set("\r\n")
 
 pub fn decode(bytes: [u8]) -> Str {
@@ -56,7 +42,7 @@ pub fn parse(text: Str, needs_lengths: Bool = false) -> Survey {
   rise_column = column(rows, "rise_m")
   length_column = if needs_lengths { column(rows, "length_km", :no_lengths) } else { none }
 
-  var marks = Marks {}, runs = List<Run>()
+  var marks = Marks.new(), runs = List<Run>()
   while next_row(edit rows, lines) {
     line = rows.line
     if rows.row.size != width { fail csv.ParseError { line, kind: :wrong_cell_count } }
@@ -84,7 +70,7 @@ fn read_length(cell: Str, line: Size) -> Length {
 fn next_row(edit rows: csv.Reader, lines: [Str]) -> Bool {
   has_row = rows.next() catch e {
     // The reader only stumbles at a later quote, but the mistake is where the dittos begin.
-    if has_run_on_ditto(lines[rows.line - 1..e.line]) {
+    if quotes.diagnose(lines[rows.line - 1..e.line], cells: none) is not none {
       fail BadLine { line: rows.line, mistake: :stray_quote }
     }
 
@@ -93,8 +79,7 @@ fn next_row(edit rows: csv.Reader, lines: [Str]) -> Bool {
 
   if not has_row { return false }
   last_line = rows.line + rows.row.sum(cell => cell.count("\n"))
-  written = lines[rows.line - 1..last_line]
-  if has_run_on_ditto(written) or has_swallowed_a_row(written, rows.row) {
+  if quotes.diagnose(lines[rows.line - 1..last_line], rows.row) is not none {
     fail BadLine { line: rows.line, mistake: :stray_quote }
   }
 
@@ -125,47 +110,4 @@ pub fn has_header(text: Str) -> Bool {
   }
 
   ["from", "to", "rise_m"].all(name => cells.any(cell => heading_of(cell) == name))
-}
-
-// To CSV, a ditto opens a cell that takes in all that's before the next quote. These are the lines
-// that it has made into one row. A measurement has at least three cells, and a quote that begins a
-// later line only ends a note.
-fn has_run_on_ditto(lines: [Str]) -> Bool {
-  lines.count(line => line.count(",") >= 2) >= 2
-    and (has_ditto(lines[0]) or lines[1..].any(line => has_ditto(line.trim_prefix("\""))))
-}
-
-fn has_ditto(line: Str) -> Bool { line.split(',').any(part => part.trim() == "\"") }
-
-// Other stray quotes, such as one that's left open and an inch mark, do the same. In one column
-// they put a row's worth into one cell, and in several it only shows in the lines.
-fn has_swallowed_a_row(lines: [Str], cells: [Text]) -> Bool {
-  cells.any(cell => cell.has('\n') and is_a_rows_worth(cell, cells.size))
-    or (lines.size > 1 and lines.count(line => is_a_rows_worth(line, cells.size)) > 1)
-}
-
-// Whether there are commas enough for `width` cells, with a rise among them.
-fn is_a_rows_worth(text: Str, width: Size) -> Bool {
-  text.count(",") >= width - 1
-    and text.split_in(cell_ends).any(part => part.trim().to_float() is not none)
-}
-
-// A mark is shown as it was first spelled, and `numbers` finds it by how that looks.
-data Marks { names: List<Text> = [], numbers: Map<Text, Size> = Map() }
-
-fn Marks.number(edit self, cell: Str, line: Size) -> Size {
-  name = unicode.trim(cell)
-  if name.chars.any(c => c.is_unsafe_to_print()) { fail BadLine { line, mistake: :unprintable } }
-  key = appearance(name)
-  if key.is_empty() { fail BadLine { line, mistake: :blank_name } }
-  number = @numbers.get_or_insert(key, @names.size)
-  if number == @names.size { @names.push(name) }
-  number
-}
-
-// What a reader can't see mustn't split a mark in two: an invisible character, the kind or number
-// of spaces, or how an accent is encoded.
-fn appearance(name: Str) -> Text {
-  visible = unicode.split_where(name, c => unicode.is_default_ignorable(c)).join("")
-  unicode.nfc(unicode.words(visible).join(" "))
 }
