@@ -7,6 +7,7 @@ import csv
 import io
 import system
 import ./findings { Findings }
+import ./header
 import ./mistakes { BadLine }
 import ./picture
 import ./sheet
@@ -73,25 +74,14 @@ fn parse_survey(input: [u8], needs_lengths: Bool) -> Survey {
   }
 }
 
-// The start of a file, as far as the end of its first row. The rest may be huge, or not text.
-fn read_first_row(path: Path) -> Text {
-  var file = io.reader(path), row = "", quotes = 0
-  while file.read_line() is some(bytes) {
-    line = bytes.utf8_lossy()
-    row.add("{line}\n")
-    quotes += line.count("\"")
-    if quotes % 2 == 0 and not line.is_empty() { break }
-  }
-
-  row
-}
-
 // Only an ordinary file is looked into, since reading a pipe or a terminal would wait.
 fn holds_measurements(out: Path?, input: Path?) -> Bool {
   path = out else return false
   if input is some(file) and io.is_same_file(file, path) { return true }
   existing = io.stat(path) else return false
-  existing.kind is :file and existing.size > 0 and survey.has_header(read_first_row(path))
+  if existing.kind is not :file or existing.size == 0 { return false }
+  var reader = io.reader(path)
+  header.begins_a_survey(() => reader.read_line())
 }
 
 fn save(options: Options, svg: Str) {

@@ -1,7 +1,8 @@
 // A survey's marks and measurements, and how they're read from CSV.
 import csv
+import ./header
 import ./marks { Marks }
-import ./mistakes { BadLine, Mistake }
+import ./mistakes { BadLine }
 import ./quotes
 
 // Four places make its `units` whole tenths of a millimeter.
@@ -20,8 +21,6 @@ pub data Run { from: Size, to: Size, rise: Int, line: Size, length: Length = 0 }
 // Marks and runs are both in the order in which the file first mentions them.
 pub data Survey { marks: List<Text>, runs: List<Run> }
 
-const line_ends = ascii_set("\r\n")
-
 pub fn decode(bytes: [u8]) -> Str {
   if bytes.utf8() is some(text) { return text }
   bad = bytes.split('\n').list().find_where(line => line.utf8() is none)
@@ -36,21 +35,17 @@ pub fn parse(text: Str, needs_lengths: Bool = false) -> Survey {
   var rows = csv.reader(text, ',')
   lines = text.lines()
   if not next_row(edit rows, lines) { fail BadLine { line: rows.line, mistake: :missing_column } }
-  width = rows.row.size
-  from_column = column(rows, "from")
-  to_column = column(rows, "to")
-  rise_column = column(rows, "rise_m")
-  length_column = if needs_lengths { column(rows, "length_km", :no_lengths) } else { none }
+  columns = header.columns(rows.row, rows.line, needs_lengths)
 
   var marks = Marks.new(), runs = List<Run>()
   while next_row(edit rows, lines) {
     line = rows.line
-    if rows.row.size != width { fail csv.ParseError { line, kind: :wrong_cell_count } }
-    from = marks.number(rows.row[from_column], line)
-    to = marks.number(rows.row[to_column], line)
+    if rows.row.size != columns.count { fail csv.ParseError { line, kind: :wrong_cell_count } }
+    from = marks.number(rows.row[columns.from], line)
+    to = marks.number(rows.row[columns.to], line)
     if from == to { fail BadLine { line, mistake: :same_mark } }
-    rise = Meters.read(rows.row[rise_column].trim()) else fail BadLine { line, mistake: :bad_rise }
-    length = if length_column is some(at) { read_length(rows.row[at], line) } else { 0 }
+    rise = Meters.read(rows.row[columns.rise].trim()) else fail BadLine { line, mistake: :bad_rise }
+    length = if columns.length is some(at) { read_length(rows.row[at], line) } else { 0 }
     runs.push(Run { from, to, rise: rise.units, line, length })
   }
 
@@ -84,30 +79,4 @@ fn next_row(edit rows: csv.Reader, lines: [Str]) -> Bool {
   }
 
   true
-}
-
-// The reader has to be at the header.
-fn column(rows: csv.Reader, name: Str, if_missing: Mistake = :missing_column) -> Size {
-  headings = rows.row.map(cell => heading_of(cell))
-  if headings.count(heading => heading == name) > 1 {
-    fail csv.ParseError { line: rows.line, kind: :duplicate_column }
-  }
-
-  headings.find_where(heading => heading == name)
-    else fail BadLine { line: rows.line, mistake: if_missing }
-}
-
-fn heading_of(cell: Str) -> Text { cell.trim().lower_ascii() }
-
-// Whether the first row names the columns from, to and rise_m, whatever else is wrong with the
-// text. If that row isn't even CSV, its first line is split at the commas.
-pub fn has_header(text: Str) -> Bool {
-  var rows = csv.reader(text, ',')
-  cells = if rows.next() catch _ { false } {
-    rows.row
-  } else {
-    text.trim_start().split_in(line_ends)[0].replace("\"", "").split(',').map(cell => "{cell}")
-  }
-
-  ["from", "to", "rise_m"].all(name => cells.any(cell => heading_of(cell) == name))
 }

@@ -1,4 +1,5 @@
 import random
+import ./mistakes { Mistake }
 
 pub fn parse_rows(rows: Str) -> Survey { parse("from,to,rise_m\n{rows}") }
 
