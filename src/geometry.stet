@@ -120,23 +120,6 @@ pub fn Rect.grown(self, margin: F64) -> Rect {
   Rect { low: @low - vec2(margin, margin), high: @high + vec2(margin, margin) }
 }
 
-// The column and row of a square in a grid.
-pub type Cell = (Int, Int)
-
-pub fn cell_of(point: Point, cell_size: F64) -> Cell {
-  ((point.x / cell_size).floor().to_int_clamped(), (point.y / cell_size).floor().to_int_clamped())
-}
-
-pub fn Rect.cells(self, cell_size: F64) -> List<Cell> {
-  (low, high) = (cell_of(@low, cell_size), cell_of(@high, cell_size))
-  var cells = List<Cell>()
-  for x in low.0..=high.0 {
-    for y in low.1..=high.1 { cells.push((x, y)) }
-  }
-
-  cells
-}
-
 // A polygon that follows these arcs closely enough to tell its inside from its outside.
 pub fn outline(arcs: [Arc]) -> List<Point> {
   arcs.flat_map(arc => arc.points(arc.length() / (1.0 + 8.0 * arc.bend.abs())))

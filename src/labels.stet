@@ -3,7 +3,8 @@ import math { tau }
 import unicode
 import vectors { vec2 }
 import ./board { Board }
-import ./geometry { Arc, Cell, Point, Rect, Segment }
+import ./geometry { Arc, Point, Rect, Segment }
+import ./grid { Grid }
 
 // A label that has no room at what it describes is joined to it by a line.
 pub data Label { area: Rect, points_to: Point? = none }
@@ -17,9 +18,9 @@ pub type Placer {
   lines: Board,
 
   // All that a label mustn't cover, and the labels among that.
-  taken: Map<Cell, List<Rect>> = Map(),
-  written: Map<Cell, List<Rect>> = Map(),
-  leaders: Map<Cell, List<Segment>> = Map(),
+  taken: Grid<Rect> = grid.new(cell_size),
+  written: Grid<Rect> = grid.new(cell_size),
+  leaders: Grid<Segment> = grid.new(cell_size),
 }
 
 const cell_size = 128.0
@@ -49,23 +50,16 @@ pub fn text_width(text: Str) -> F64 {
   width
 }
 
-pub fn Placer.reserve(edit self, area: Rect) {
-  for cell in area.cells(cell_size) { @taken.get_or_insert(cell, []).push(area) }
-}
+pub fn Placer.reserve(edit self, area: Rect) { @taken.add(area, area) }
 
 fn Placer.place(edit self, label: Label) -> Label {
   @reserve(label.area)
-  for cell in label.area.cells(cell_size) { @written.get_or_insert(cell, []).push(label.area) }
-  if label.leader() is some(leader) {
-    for cell in cells_near(leader) { @leaders.get_or_insert(cell, []).push(leader) }
-  }
-
+  @written.add(label.area, label.area)
+  if label.leader() is some(leader) { @leaders.add(leader, area_near(leader)) }
   label
 }
 
-fn cells_near(leader: Segment) -> List<Cell> {
-  Rect.around([leader.from, leader.to]).grown(2.0).cells(cell_size)
-}
+fn area_near(leader: Segment) -> Rect { Rect.around([leader.from, leader.to]).grown(2.0) }
 
 // Puts a label next to a point, on whichever side is clearest.
 pub fn Placer.beside(edit self, point: Point, size: Point) -> Label {
@@ -97,10 +91,8 @@ pub fn Placer.along(edit self, arc: Arc, radius: F64) -> Label? {
 }
 
 fn Placer.fits_a_disk(self, center: Point, radius: F64) -> Bool {
-  Rect.around([center]).grown(radius).cells(cell_size).all(cell => {
-    areas = @taken.get(cell) else return true
-    areas.all(other => geometry.distance(other.nearest(center), center) >= radius)
-  })
+  square = Rect.around([center]).grown(radius)
+  not @taken.any_in(square, other => geometry.distance(other.nearest(center), center) < radius)
 }
 
 // Puts a label some way from a point, with a line to it.
@@ -250,10 +242,8 @@ fn Placer.free_area_around(self, point: Point, size: Point) -> Rect {
 
 fn Placer.covers_a_label(self, area: Rect) -> Bool { has_overlap(@taken, area) }
 
-fn has_overlap(grid: Map<Cell, List<Rect>>, area: Rect) -> Bool {
-  area.cells(cell_size).any(cell => {
-    grid.get(cell) is some(areas) and areas.any(other => other.overlaps(area))
-  })
+fn has_overlap(areas: Grid<Rect>, area: Rect) -> Bool {
+  areas.any_in(area, other => other.overlaps(area))
 }
 
 // One if a leader would go through this label, and one if its own would go through another.
@@ -262,16 +252,11 @@ fn Placer.strikes(self, label: Label) -> Int {
 }
 
 fn Placer.is_struck(self, area: Rect) -> Bool {
-  area.cells(cell_size).any(cell => {
-    @leaders.get(cell) is some(leaders)
-      and leaders.any(leader => area.grown(1.0).is_struck_by(leader))
-  })
+  @leaders.any_in(area, leader => area.grown(1.0).is_struck_by(leader))
 }
 
 fn Placer.strikes_a_label(self, leader: Segment) -> Bool {
-  cells_near(leader).any(cell => {
-    @written.get(cell) is some(areas) and areas.any(area => area.grown(1.0).is_struck_by(leader))
-  })
+  @written.any_in(area_near(leader), area => area.grown(1.0).is_struck_by(leader))
 }
 
 // High for each place where a line goes through the area, and a little for lines that pass near.

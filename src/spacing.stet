@@ -1,7 +1,8 @@
 // Makes room in a finished network, where a run would otherwise be misread. The sketch only weighs
 // that against other flaws, and can't move a run out of the way of what's drawn later.
 import math { pi }
-import ./geometry { Arc, Cell, Point, Rect, cell_of }
+import ./geometry { Arc, Point, Rect }
+import ./grid { Cell, Grid }
 
 // From a run to the center of a mark that it doesn't join. Even its highlight then misses the dot.
 const mark_gap = 14.0
@@ -61,21 +62,19 @@ data Room {
   repeats: Set<Size>,
   zoom: F64 = 1.0,
 
-  // The marks, and the repeats' middles, by their `cells_around`.
-  marks: Map<Cell, List<Point>> = Map(),
-  middles: Map<Cell, List<Size>> = Map(),
+  // The marks, and the repeats' middles, in the cells of their `surroundings`.
+  marks: Grid<Point> = grid.new(cell_size),
+  middles: Grid<Size> = grid.new(cell_size),
 
-  // The runs, by their `cells_along`.
-  lines: Map<Cell, List<Size>> = Map(),
+  // The runs, in the cells along them.
+  lines: Grid<Size> = grid.new(cell_size),
 }
 
 fn Room.new(arcs: [Arc], repeats: Set<Size>) -> Room {
   var room = Room { arcs: copy arcs, repeats }
   for run, arc in arcs {
     room.put(run, arc)
-    for mark in [arc.from, arc.to] {
-      for cell in cells_around(mark) { _ = room.marks.get_or_insert(cell, []).push_unique(mark) }
-    }
+    for mark in [arc.from, arc.to] { room.marks.add_once(mark, surroundings(mark)) }
   }
 
   room
@@ -84,21 +83,12 @@ fn Room.new(arcs: [Arc], repeats: Set<Size>) -> Room {
 fn Room.put(edit self, run: Size, arc: Arc) {
   @arcs[run] = arc
   if @repeats.is_empty() { return }
-  for cell in cells_along(arc) { @lines.get_or_insert(cell, []).push(run) }
-  if not @repeats.has(run) { return }
-  for cell in cells_around(arc.at(0.5)) { @middles.get_or_insert(cell, []).push(run) }
+  @lines.add_along(run, arc)
+  if @repeats.has(run) { @middles.add(run, surroundings(arc.at(0.5))) }
 }
 
-fn cells_along(arc: Arc) -> List<Cell> {
-  var cells = arc.points(cell_size).map(point => cell_of(point, cell_size))
-  cells.dedup()
-  cells
-}
-
-// An arc that comes within a gap of the spot has one of these among its own cells.
-fn cells_around(spot: Point) -> List<Cell> {
-  Rect.around([spot]).grown(mark_gap + cell_size / 2.0).cells(cell_size)
-}
+// If an arc comes within a gap of the spot, one of the cells along it touches this area.
+fn surroundings(spot: Point) -> Rect { Rect.around([spot]).grown(mark_gap + cell_size / 2.0) }
 
 // Returns the runs that are still cramped. A run only moves to where it's in nobody's way, so one
 // that's clear stays clear.
@@ -131,26 +121,26 @@ fn Room.nearest_clear(self, run: Size, swing: F64, obstacles: Obstacles) -> Arc?
 // Whether the run could be drawn as this arc.
 fn Room.is_clear(self, run: Size, arc: Arc, obstacles: Obstacles) -> Bool {
   match obstacles {
-    :only_marks => cells_along(arc).all(cell => @misses_marks(arc, cell))
+    :only_marks => @lines.cells_along(arc).all(cell => @misses_marks(arc, cell))
     :marks_and_repeats => (not @repeats.has(run) or @is_alone_at(run, arc.at(0.5)))
-      and cells_along(arc).all(cell => @misses_marks(arc, cell) and @misses_middles(run, arc, cell))
+      and @lines.cells_along(arc)
+        .all(cell => @misses_marks(arc, cell) and @misses_middles(run, arc, cell))
   }
 }
 
 fn Room.is_alone_at(self, run: Size, middle: Point) -> Bool {
-  cells_around(middle).all(cell => {
-    others = @lines.get(cell) else return true
-    others.all(other => other == run or @gap(@arcs[other], middle) >= repeat_gap)
+  not @lines.any_in(surroundings(middle), other => {
+    other != run and @gap(@arcs[other], middle) < repeat_gap
   })
 }
 
 fn Room.misses_marks(self, arc: Arc, cell: Cell) -> Bool {
-  marks = @marks.get(cell) else return true
-  marks.all(mark => mark == arc.from or mark == arc.to or @gap(arc, mark) >= mark_gap)
+  @marks.in_cell(cell)
+    .all(mark => mark == arc.from or mark == arc.to or @gap(arc, mark) >= mark_gap)
 }
 
 fn Room.misses_middles(self, run: Size, arc: Arc, cell: Cell) -> Bool {
-  others = @middles.get(cell) else return true
+  others = @middles.in_cell(cell)
   others.all(other => other == run or @gap(arc, @arcs[other].at(0.5)) >= repeat_gap)
 }
 
