@@ -7,12 +7,17 @@ import ./findings { Closure, Findings }
 import ./geometry { Point, Rect, Segment }
 import ./labels { Label, Placer }
 import ./layout { Layout }
+import ./sizes { badge_radius, badge_reach, dot_radius }
 import ./survey { Survey }
 import ./wording
 
+// The dot at the end of a leader, and the room that other labels leave around its center.
+const tip_radius = 2.0
+const tip_reach = tip_radius + 1.0
+
 pub fn draw(edit writing: Drawing, survey: Survey, findings: Findings, placed: Layout) {
   var placer = Placer.new(placed.arcs)
-  for point in placed.marks { placer.reserve(Rect.centered(point, vec2(12.0, 12.0))) }
+  for point in placed.marks { placer.reserve(Rect.around_disk(point, dot_radius)) }
   for arc in placed.arcs { placer.reserve(Rect.around(chart.arrowhead(arc))) }
   draw_badges(edit writing, edit placer, findings, placed)
 
@@ -25,7 +30,7 @@ pub fn draw(edit writing: Drawing, survey: Survey, findings: Findings, placed: L
       writing.add(tag(index, closure, label), label.area)
     } else {
       cramped.push((index, spot))
-      placer.reserve(Rect.centered(spot, vec2(6.0, 6.0)))
+      placer.reserve(Rect.around_disk(spot, tip_reach))
     }
   }
 
@@ -46,7 +51,7 @@ fn draw_badges(edit writing: Drawing, edit placer: Placer, findings: Findings, p
   var cramped = List<(Size, Point)>()
   for at, group in findings.suspects {
     for run in group {
-      if placer.along(placed.arcs[run], 11.0) is some(label) {
+      if placer.along(placed.arcs[run], badge_reach) is some(label) {
         writing.add(badge(at, label.area.center()), label.area)
       } else {
         cramped.push((at, placed.arcs[run].at(0.36)))
@@ -54,9 +59,9 @@ fn draw_badges(edit writing: Drawing, edit placer: Placer, findings: Findings, p
     }
   }
 
-  for (_, spot) in cramped { placer.reserve(Rect.centered(spot, vec2(6.0, 6.0))) }
+  for (_, spot) in cramped { placer.reserve(Rect.around_disk(spot, tip_reach)) }
   for (at, spot) in cramped {
-    label = placer.away_from(spot, vec2(22.0, 22.0))
+    label = placer.away_from(spot, vec2(2.0 * badge_reach, 2.0 * badge_reach))
     writing.add("{leader(label)}{badge(at, label.area.center())}", label.area)
   }
 }
@@ -110,14 +115,14 @@ fn leader(label: Label) -> Html {
   Segment { from, to } = label.leader() else return ""
   """
     <path class='leader' d='M{px(from.x)} {px(from.y)}L{px(to.x)} {px(to.y)}'/>
-    <circle class='tip' cx='{px(to.x)}' cy='{px(to.y)}' r='2'/>
+    <circle class='tip' cx='{px(to.x)}' cy='{px(to.y)}' r='{tip_radius}'/>
     """
 }
 
 // The name of a group of suspects, in a disk.
 pub fn badge(group: Size, center: Point) -> Html {
   """
-    <g class='badge'><circle cx='{px(center.x)}' cy='{px(center.y)}' r='10.5'/>
+    <g class='badge'><circle cx='{px(center.x)}' cy='{px(center.y)}' r='{badge_radius}'/>
     <text x='{px(center.x)}' y='{px(center.y + 3.5)}'>{wording.group_name(group)}</text></g>
     """
 }

@@ -20,7 +20,7 @@ pub type Board {
 pub fn Board.new() -> Board { Board {} }
 
 pub fn Board.add(edit self, arc: Arc) {
-  for end in [arc.from, arc.to] { @ends.add_once(end, Rect.around([end]).grown(reach)) }
+  for end in [arc.from, arc.to] { @ends.add_once(end, Rect.around_disk(end, reach)) }
   points = arc.points(piece_length)
   for at in 1..points.size {
     piece = Segment { from: points[at - 1], to: points[at] }

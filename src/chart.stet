@@ -5,6 +5,7 @@ import ./drawing { Drawing, px, xy }
 import ./findings { Findings }
 import ./geometry { Arc, Point, Rect }
 import ./layout { Layout }
+import ./sizes
 import ./survey { Survey }
 import ./wording
 
@@ -28,8 +29,9 @@ pub fn draw(survey: Survey, findings: Findings, placed: Layout) -> Drawing {
   }
 
   for point in placed.marks {
-    dot: Html = "<circle class='mark' cx='{px(point.x)}' cy='{px(point.y)}' r='6'/>"
-    chart.add(dot, Rect.centered(point, vec2(14.0, 14.0)))
+    dot: Html =
+      "<circle class='mark' cx='{px(point.x)}' cy='{px(point.y)}' r='{sizes.dot_radius}'/>"
+    chart.add(dot, Rect.around_disk(point, sizes.dot_reach))
   }
 
   chart
@@ -54,7 +56,7 @@ pub fn shading(arcs: [Arc], passes: Bool) -> Html {
   "<path class='{if passes { "loop" } else { "loop failing" }}' d='{path}'/>"
 }
 
-fn area_of(arc: Arc) -> Rect { Rect.around(arc.points(20.0)).grown(6.0) }
+fn area_of(arc: Arc) -> Rect { Rect.around(arc.points(20.0)).grown(sizes.highlight_reach) }
 
 pub type Status = checked | dangling | suspect
 

@@ -90,6 +90,11 @@ pub fn Rect.centered(center: Point, size: Point) -> Rect {
   Rect { low: center - size.scale(0.5), high: center + size.scale(0.5) }
 }
 
+// The square that just holds a disk.
+pub fn Rect.around_disk(center: Point, radius: F64) -> Rect {
+  Rect { low: center, high: center }.grown(radius)
+}
+
 pub fn Rect.center(self) -> Point { @low.mix(@high, 0.5) }
 
 pub fn Rect.has(self, point: Point) -> Bool {

@@ -21,5 +21,5 @@ test "an arc is found within half a cell of any of its points" (bend: i8) {
   arc = Arc { from: vec2(-90.0, 4.0), to: vec2(70.0, -30.0), bend: F64(bend) / 50.0 }
   var grid = new<Int>(32.0)
   grid.add_along(7, arc)
-  expect arc.points(5.0).all(point => grid.any_in(Rect.around([point]).grown(16.0), _ => true))
+  expect arc.points(5.0).all(point => grid.any_in(Rect.around_disk(point, 16.0), _ => true))
 }

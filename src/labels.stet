@@ -87,11 +87,11 @@ pub fn Placer.along(edit self, arc: Arc, radius: F64) -> Label? {
   usual = [0.36, 0.28, 0.44, 0.2, 0.52, 0.82].map(fraction => arc.at(fraction))
   spot = usual.first_where(each => @fits_a_disk(each, radius))
     else try arc.points(2.0).first_where(each => @fits_a_disk(each, radius))
-  @place(Label { area: Rect.around([spot]).grown(radius) })
+  @place(Label { area: Rect.around_disk(spot, radius) })
 }
 
 fn Placer.fits_a_disk(self, center: Point, radius: F64) -> Bool {
-  square = Rect.around([center]).grown(radius)
+  square = Rect.around_disk(center, radius)
   not @taken.any_in(square, other => geometry.distance(other.nearest(center), center) < radius)
 }
 
@@ -143,12 +143,7 @@ fn Placer.roomiest_of(
       Fit.showing
     }
 
-    Choice {
-      spot,
-      fit,
-      room,
-      is_under_a_label: has_overlap(@written, Rect.around([spot]).grown(4.0)),
-    }
+    Choice { spot, fit, room, is_under_a_label: has_overlap(@written, Rect.around_disk(spot, 4.0)) }
   })
 
   choices.max_by(choice => (Int(choice.fit), not choice.is_under_a_label, choice.room))

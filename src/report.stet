@@ -8,6 +8,7 @@ import ./findings { Findings }
 import ./geometry { Arc, Point, Rect }
 import ./labels
 import ./shortlist { Limit }
+import ./sizes { badge_reach }
 import ./survey { Survey }
 import ./wording
 
@@ -126,8 +127,8 @@ fn Column.section(edit self, title: Str, note: Str) {
 
 fn Column.suspects(edit self, survey: Survey, at: Size, group: [Size]) {
   @begin_entry()
-  center = vec2(@x + 11.0, @y + 8.0)
-  @page.add(annotations.badge(at, center), Rect.centered(center, vec2(22.0, 22.0)))
+  center = vec2(@x + badge_reach, @y + 8.0)
+  @page.add(annotations.badge(at, center), Rect.around_disk(center, badge_reach))
   if group.size > 1 {
     @paragraph(indent, :strong, "The loops can't tell these {group.size} apart:")
   }

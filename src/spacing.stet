@@ -3,12 +3,13 @@
 import math { pi }
 import ./geometry { Arc, Point, Rect }
 import ./grid { Cell, Grid }
+import ./sizes
 
 // From a run to the center of a mark that it doesn't join. Even its highlight then misses the dot.
-const mark_gap = 14.0
+const mark_gap = sizes.touching_distance + 1.0
 
 // From a run to the middle of a repeat. Either can then be highlighted and leave a gap.
-const repeat_gap = 10.0
+const repeat_gap = sizes.highlight_reach + 4.0
 
 // A run that's in the way is bent, and if that isn't enough, the network is enlarged too. Each
 // round has a zoom, and the most that a bend may change.
@@ -88,7 +89,7 @@ fn Room.put(edit self, run: Size, arc: Arc) {
 }
 
 // If an arc comes within a gap of the spot, one of the cells along it touches this area.
-fn surroundings(spot: Point) -> Rect { Rect.around([spot]).grown(mark_gap + cell_size / 2.0) }
+fn surroundings(spot: Point) -> Rect { Rect.around_disk(spot, mark_gap + cell_size / 2.0) }
 
 // Returns the runs that are still cramped. A run only moves to where it's in nobody's way, so one
 // that's clear stays clear.
