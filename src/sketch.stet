@@ -2,22 +2,16 @@
 import math { tau }
 import random
 import ./board { Board }
+import ./crowding
 import ./findings { Findings }
-import ./geometry { Arc, Point, Segment }
+import ./geometry { Arc, Point }
 import ./loops { Step }
 import ./repeats
 import ./shapes { Shape }
 import ./survey { Run, Survey }
 
-// These are on the same scale as a shape's own cost.
-const crossing_cost = 25.0
+// For a loop that's on or around another. This is on the same scale as a shape's own cost.
 const overlap_cost = 15.0
-
-// A crossing is only untidy. A line through a mark shows a connection that isn't there, and a mark
-// on a mark, or a run along a run, hides one of them.
-const false_joint_cost = 60.0
-const hidden_run_cost = 100.0
-const hidden_mark_cost = 1000.0
 
 pub type Sketch {
   runs: [Run],
@@ -286,7 +280,8 @@ fn Sketch.is_inside_a_loop(self, mark: Size, heading: F64) -> Bool {
 // A spur that more runs hang from needs room beyond its end.
 fn Sketch.cost_of_looking_on(self, arc: Arc) -> F64 {
   beyond = arc.to + geometry.direction(arc.heading(1.0)).scale(1.5 * shapes.run_length)
-  @crowding([Arc { from: arc.to, to: beyond, bend: 0.0 }], false, crossing_cost) / 5.0
+  onward = Arc { from: arc.to, to: beyond, bend: 0.0 }
+  crowding.cost(@board, [onward], is_tied_at_end: false, budget: crowding.crossing_cost) / 5.0
 }
 
 fn Sketch.cheapest(self, options: [Shape], is_tied_at_end: Bool, extra: fn(Shape) -> F64) -> Shape {
@@ -295,52 +290,9 @@ fn Sketch.cheapest(self, options: [Shape], is_tied_at_end: Bool, extra: fn(Shape
   for at, shape in ranked {
     if shape.cost >= least { break }
     so_far = shape.cost + extra(shape)
-    total = so_far + @crowding(shape.arcs, is_tied_at_end, least - so_far)
+    total = so_far + crowding.cost(@board, shape.arcs, is_tied_at_end, least - so_far)
     if total < least { (best, least) = (at, total) }
   }
 
   Shape { arcs: ranked[best].arcs, cost: least }
-}
-
-// The cost of crossing lines and passing close to them. It stops counting once it's over budget.
-fn Sketch.crowding(self, arcs: [Arc], is_tied_at_end: Bool, budget: F64) -> F64 {
-  (start, end) = (arcs[0].from, arcs[arcs.size - 1].to)
-  var cost = 0.0, previous = arcs[0].at(1.0 / arcs[0].length())
-
-  // A longer stretch can't hide like this without putting a mark on the line.
-  if arcs.size == 1 and [0.3, 0.5, 0.7].all(part => @board.clearance(arcs[0].at(part)) < 6.0) {
-    cost += hidden_run_cost
-  }
-
-  for index, arc in arcs {
-    points = arc.points(board.piece_length)
-    for at in 1..points.size {
-      if cost > budget { return cost }
-      is_mark = at == points.size - 1
-      is_tie = is_mark and is_tied_at_end and index == arcs.size - 1
-
-      // Meeting other runs at a mark isn't crossing them, so stop just short of it.
-      point = if is_tie { arc.at(1.0 - 1.0 / arc.length()) } else { points[at] }
-      cost += crossing_cost * F64(@board.crossings(Segment { from: previous, to: point }))
-      previous = point
-      if is_tie { continue }
-
-      // Near a mark, what matters is the angle to its other runs.
-      var from_tie = geometry.distance(point, start)
-      if is_tied_at_end { from_tie = min(from_tie, geometry.distance(point, end)) }
-      wanted = if is_mark { board.reach } else { min(board.reach, 0.75 * from_tie) }
-      clearance = @board.clearance(point)
-      cost += max(0.0, 1.0 - clearance / wanted).powi(2) * if is_mark { 20.0 } else { 3.0 }
-      if is_mark and @board.has_mark_near(point, 26.0) { cost += hidden_mark_cost }
-      is_false_joint = if is_mark {
-        clearance < 10.0
-      } else {
-        from_tie > 13.0 and @board.has_mark_near(point, 13.0)
-      }
-
-      if is_false_joint { cost += false_joint_cost }
-    }
-  }
-
-  cost
 }
