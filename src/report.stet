@@ -7,6 +7,7 @@ import ./drawing { Drawing, px }
 import ./findings { Findings }
 import ./geometry { Arc, Point, Rect }
 import ./labels
+import ./loops
 import ./shortlist { Limit }
 import ./sizes { badge_reach }
 import ./survey { Survey }
@@ -153,8 +154,9 @@ fn Column.closure(edit self, survey: Survey, findings: Findings, index: Size) {
     @paragraph(left, :plain, wording.length_and_allowance(closure))
   }
 
-  @paragraph(left, :plain, wording.route(survey, closure.steps))
-  @paragraph(left, :faint, wording.signed_lines(survey, closure.steps))
+  marks = loops.marks_along(closure.steps, survey.runs)
+  @paragraph(left, :plain, wording.route(survey, marks, :picture))
+  @paragraph(left, :faint, "lines {wording.signed_lines(survey, closure.steps, :picture)}")
   @y += 8.0
 }
 

@@ -30,35 +30,25 @@ pub fn csv(survey: Survey, findings: Findings, max_suspects: Limit? = none) -> T
 
 fn loop_row(survey: Survey, findings: Findings, index: Size) -> Text {
   closure = findings.closures[index]
-  lines = closure.steps.map(
-    step => "{if step.is_forward { "" } else { "-" }}{survey.runs[step.run].line}"
-  )
   row([
     wording.loop_name(index),
     if closure.passes { "ok" } else { "out" },
-    millimeters(closure.error),
-    millimeters(closure.allowance),
+    wording.signed(closure.error, 1, :sheet),
+    wording.unsigned(closure.allowance, 1),
     kilometers(findings, closure.length),
-    lines.join(" "),
-    route(survey, loops.marks_along(closure.steps, survey.runs)),
+    wording.signed_lines(survey, closure.steps, :sheet),
+    wording.route(survey, loops.marks_along(closure.steps, survey.runs), :sheet),
   ])
 }
 
 fn run_row(survey: Survey, findings: Findings, item: Str, status: Str, run: Run) -> Text {
   length = kilometers(findings, run.length)
-  row([item, status, "", "", length, "{run.line}", route(survey, [run.from, run.to])])
-}
-
-fn millimeters(tenths: i128) -> Text {
-  "{if tenths < 0 { "-" } else { "" }}{wording.unsigned(tenths, 1)}"
+  route = wording.route(survey, [run.from, run.to], :sheet)
+  row([item, status, "", "", length, "{run.line}", route])
 }
 
 fn kilometers(findings: Findings, meters: Int) -> Text {
   if findings.tolerance.needs_lengths() { wording.unsigned(meters, 3) } else { "" }
-}
-
-fn route(survey: Survey, marks: [Size]) -> Text {
-  marks.map(mark => survey.marks[mark]).join(" > ")
 }
 
 // No name has a line break. csv's own writer would also quote a name that begins with U+FEFF.

@@ -4,20 +4,28 @@ import ./loops { Step }
 import ./survey { Run, Survey }
 import ./tolerance { Tolerance }
 
+// The picture has a true minus sign, since a hyphen is easy to miss in small print. The sheet keeps
+// to what a spreadsheet can read.
+pub table Notation | plus: Str | minus: Str | arrow: Str {
+  picture          | "+"       | "−"        | " → "
+  sheet            | ""        | "-"        | " > "
+}
+
 // An error in tenths of a millimeter, as in "+4.0 mm".
-pub fn signed_millimeters(tenths: i128) -> Text { "{sign(tenths)}{unsigned(tenths, 1)} mm" }
+pub fn signed_millimeters(tenths: i128) -> Text { "{signed(tenths, 1, :picture)} mm" }
 
 // A rise in tenths of a millimeter, as in "+1.2045 m".
-pub fn signed_meters(tenths: i128) -> Text { "{sign(tenths)}{unsigned(tenths, 4)} m" }
+pub fn signed_meters(tenths: i128) -> Text { "{signed(tenths, 4, :picture)} m" }
 
 // As in "2.250 km, allowed ±6.0 mm".
 pub fn length_and_allowance(closure: Closure) -> Text {
   "{unsigned(closure.length, 3)} km, allowed {either_way(closure.allowance)}"
 }
 
-// A true minus sign, since a hyphen is easy to miss in small print.
-fn sign(value: i128) -> Str {
-  if value > 0 { "+" } else if value < 0 { "−" } else { "" }
+// A whole number of units, written with this many decimals. Zero has no sign.
+pub fn signed(value: i128, places: Int, notation: Notation) -> Text {
+  sign: Str = if value > 0 { notation.plus } else if value < 0 { notation.minus } else { "" }
+  "{sign}{unsigned(value, places)}"
 }
 
 // The size of a whole number of units, written with this many decimals.
@@ -34,15 +42,14 @@ pub fn group_name(index: Size) -> Text { "S{index + 1}" }
 pub fn more_suspects(count: Size) -> Text { count.with_noun("more suspect", "more suspects") }
 
 pub fn measurement(survey: Survey, run: Run) -> Text {
-  (from, to) = (inline_name(survey, run.from), inline_name(survey, run.to))
-  "line {run.line}: {from} → {to}, {signed_meters(run.rise)}"
+  "line {run.line}: {route(survey, [run.from, run.to], :picture)}, {signed_meters(run.rise)}"
 }
 
 // A viewer would show the arrow or figure after a right-to-left name on the wrong side of it, and
-// an invisible left-to-right mark stops that.
-fn inline_name(survey: Survey, mark: Size) -> Text {
-  name = survey.marks[mark]
-  if name.chars.any(c => is_right_to_left(c)) { "{name}\u{200e}" } else { name }
+// an invisible left-to-right mark stops that. The sheet adds nothing to a name.
+fn inline_name(name: Str, notation: Notation) -> Text {
+  needs_a_mark = notation is :picture and name.chars.any(c => is_right_to_left(c))
+  if needs_a_mark { "{name}\u{200e}" } else { name }
 }
 
 // The blocks that Unicode keeps for such scripts.
@@ -51,15 +58,18 @@ fn is_right_to_left(c: Char) -> Bool {
     | 0x1e800..=0x1efff
 }
 
-// The marks that a loop passes, in the direction in which its error is added up.
-pub fn route(survey: Survey, steps: [Step]) -> Text {
-  loops.marks_along(steps, survey.runs).map(mark => inline_name(survey, mark)).join(" → ")
+// The names of these marks, with an arrow from each to the next.
+pub fn route(survey: Survey, marks: [Size], notation: Notation) -> Text {
+  marks.map(mark => inline_name(survey.marks[mark], notation)).join(notation.arrow)
 }
 
 // The file's lines that make up a loop, each with the sign that it has in the sum.
-pub fn signed_lines(survey: Survey, steps: [Step]) -> Text {
-  lines = steps.map(step => "{if step.is_forward { "+" } else { "−" }}{survey.runs[step.run].line}")
-  "lines {lines.join(" ")}"
+pub fn signed_lines(survey: Survey, steps: [Step], notation: Notation) -> Text {
+  lines = steps.map(step => {
+    "{if step.is_forward { notation.plus } else { notation.minus }}{survey.runs[step.run].line}"
+  })
+
+  lines.join(" ")
 }
 
 pub fn counts(survey: Survey, findings: Findings) -> Text {
