@@ -16,21 +16,23 @@ import ./survey { Survey }
 import ./tolerance { Tolerance }
 import ./wording
 
-// One place makes its `units` whole tenths of a millimeter.
+// The options are in millimeters. One place makes their `units` the tenths that a Tolerance holds.
 type Millimeters = Decimal(1)
-type Allowance = Millimeters where it >= 0, "can't be negative"
-type Rate = Millimeters where 0.1 <= it <= 100, "must be from 0.1 to 100"
+type MillimetersAllowed = Millimeters where it >= 0, "can't be negative"
+type MillimetersPerRootKm = Millimeters where 0.1 <= it <= 100, "must be from 0.1 to 100"
 
-const default_tolerance: Allowance = 3.0
+const default_tolerance: MillimetersAllowed = 3.0
 
 // Draws a network of measured height differences as closed loops, in SVG.
 data Options {
-  file: cli.File?,        // CSV with the columns from, to and rise_m (default: standard input)
-  tolerance: Allowance?,  // how many millimeters a loop may fail to close by (default: 3.0)
-  per_root_km: Rate?,     // allow K mm times the root of its length_km, and at least MM if given
-  sheet: Bool,            // print a closure sheet as CSV, and draw the picture only for --out
-  max_suspects: Limit?,   // list at most N suspects, in whole groups, and count the rest
-  out: cli.File?,         // where to save the picture (default: standard output)
+  file: cli.File?,  // CSV with the columns from, to and rise_m (default: standard input)
+  // how many millimeters a loop may fail to close by (default: 3.0)
+  tolerance: MillimetersAllowed?,
+  // allow K mm times the root of its length_km, and at least MM if given
+  per_root_km: MillimetersPerRootKm?,
+  sheet: Bool,           // print a closure sheet as CSV, and draw the picture only for --out
+  max_suspects: Limit?,  // list at most N suspects, in whole groups, and count the rest
+  out: cli.File?,        // where to save the picture (default: standard output)
 }
 
 Options is cli.Cli {
