@@ -4,9 +4,7 @@ import server/scenarios { CommandResult, read_file, run_command }
 pub const triangle = "from,to,rise_m\nA,B,1.0000\nB,C,0.5000\nA,C,1.4960\n"
 
 // Two loops of very different lengths, and a dangling run.
-pub const quay = "from,to,rise_m,length_km\nQuay,Church,6.6576,0.9\nChurch,Bridge,-3.8358,0.75\n"
-  + "Quay,Bridge,2.8168,0.6\nQuay,Gauge,-1.6423,0.02\nGauge,Quay,1.6403,0.02\n"
-  + "Gauge,Staff,-0.5000,0.005\n"
+pub const quay: Str = embed "../examples/quay.csv"
 
 pub const sheet_header = "item,status,error_mm,allowed_mm,length_km,lines,route\n"
 

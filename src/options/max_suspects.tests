@@ -2,8 +2,7 @@
 import server/scenarios { CommandResult, read_file, run_command }
 import ../main { sheet_header, with_tool }
 
-const pier = "from,to,rise_m\nQuay,Church,6.6590\nChurch,Bridge,-3.8364\nBridge,Quay,-2.8216\n"
-  + "Quay,Pier,1.1443\nPier,Church,5.5113\nPier,Bridge,1.6763\nPier,Gauge,-1.6423\n"
+const pier: Str = embed "../../examples/pier.csv"
 
 test "--max-suspects lists the first suspects, and says how many more there are" with scenarios {
   loop_rows = """
