@@ -25,14 +25,23 @@ const default_tolerance: MillimetersAllowed = 3.0
 
 // Draws a network of measured height differences as closed loops, in SVG.
 data Options {
-  file: cli.File?,  // CSV with the columns from, to and rise_m (default: standard input)
+  // CSV with the columns from, to and rise_m (default: standard input)
+  file: cli.File?,
+
   // how many millimeters a loop may fail to close by (default: 3.0)
   tolerance: MillimetersAllowed?,
+
   // allow K mm times the root of its length_km, and at least MM if given
   per_root_km: MillimetersPerRootKm?,
-  sheet: Bool,           // print a closure sheet as CSV, and draw the picture only for --out
-  max_suspects: Limit?,  // list at most N suspects, in whole groups, and count the rest
-  out: cli.File?,        // where to save the picture (default: standard output)
+
+  // print a closure sheet as CSV, and draw the picture only for --out
+  sheet: Bool,
+
+  // list at most N suspects, in whole groups, and count the rest
+  max_suspects: Limit?,
+
+  // where to save the picture (default: standard output)
+  out: cli.File?,
 }
 
 Options is cli.Cli {
