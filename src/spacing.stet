@@ -121,12 +121,13 @@ fn Room.nearest_clear(self, run: Size, swing: F64, obstacles: Obstacles) -> Arc?
 
 // Whether the run could be drawn as this arc.
 fn Room.is_clear(self, run: Size, arc: Arc, obstacles: Obstacles) -> Bool {
-  match obstacles {
-    :only_marks => @lines.cells_along(arc).all(cell => @misses_marks(arc, cell))
-    :marks_and_repeats => (not @repeats.has(run) or @is_alone_at(run, arc.at(0.5)))
-      and @lines.cells_along(arc)
-        .all(cell => @misses_marks(arc, cell) and @misses_middles(run, arc, cell))
-  }
+  minds_repeats = obstacles is :marks_and_repeats
+  if minds_repeats and @repeats.has(run) and not @is_alone_at(run, arc.at(0.5)) { return false }
+
+  // All three grids have the same cells.
+  @lines.cells_along(arc).all(cell => {
+    @misses_marks(arc, cell) and (not minds_repeats or @misses_middles(run, arc, cell))
+  })
 }
 
 fn Room.is_alone_at(self, run: Size, middle: Point) -> Bool {
