@@ -27,12 +27,12 @@ README.md explains the words that are used here, and gives the limits.
 
 ## Other rules
 ### Reading
-- Empty lines are passed over, but count in line numbers. These are refused: a line of only spaces or
-  commas, a blank name, a measurement from a mark to itself, and a file with no measurements.
+- Empty lines are passed over, but count in line numbers. These are refused: a line of only spaces
+  or commas, a blank name, a measurement from a mark to itself, and a file with no measurements.
 - Names that differ only in invisible characters, in the kind or number of spaces between words or
   at the ends, or in how an accent is encoded are one mark. Case matters: BM1 isn't bm1.
-- Besides README.md's rule for dittos, a row of several lines is refused if a cell with a line break,
-  or each of two lines, has a number and as many commas as the header.
+- Besides README.md's rule for dittos, a row of several lines is refused if a cell with a line
+  break, or each of two lines, has a number and as many commas as the header.
 - Zeros at the end don't count as decimals, in a rise, a length, a tolerance or K: 0.2500 km is
   0.250. `--max-suspects` is a count, and takes no decimal point.
 
@@ -47,16 +47,17 @@ README.md explains the words that are used here, and gives the limits.
 ### Output
 - The same input always gives the same picture.
 - With `--sheet` and `--out`, the picture is saved first, so that a failed save prints no sheet.
-- `--out` also spares a file whose header has the three columns but would be refused as input, as for
-  a repeated column, a stray quote or CR line ends. A file that it can't read is left, with exit 3.
+- `--out` also spares a file whose header has the three columns but would be refused as input, as
+  for a repeated column, a stray quote or CR line ends. A file that it can't read is left, with exit
+  3.
 - In the picture, routes and measurements read from left to right, even if their names are written
   right to left. The sheet adds nothing to a name.
 - In the picture's lists, a line can end in place of a plain space inside a name.
 
 ### The chart
-- With `--per-root-km`, a long loop can go around others. If a run is on more than two loops of three
-  runs or more, the marks are placed as without the option, and the chosen loops shaded on them. L1
-  may then not be the loop that's laid out first.
+- With `--per-root-km`, a long loop can go around others. If a run is on more than two loops of
+  three runs or more, the marks are placed as without the option, and the chosen loops shaded on
+  them. L1 may then not be the loop that's laid out first.
 - Loops that hang from one mark are drawn side by side, where there's room. They're narrowed to
   petals if circles wouldn't fit.
 - A run keeps 14 pixels from the center of every mark that it doesn't join, and 10 from the middle

@@ -7,7 +7,8 @@ the crew knows what to level again.
 
 - A **mark** is a named point whose height matters, such as a bolt in a quay or a tide gauge.
 - A **run** is one measurement of how much higher one mark is than another, and is one line of the
-  input. Runs between the same two marks are **repeats**. Marks that runs join up form a **network**.
+  input. Runs between the same two marks are **repeats**. Marks that runs join up form a
+  **network**.
 - A **loop** is a route along runs that comes back to its start. Its differences in height should
   add up to zero, and what they do add up to is its **error**. A loop passes if its error is within
   its **allowance**, which is 3.0 mm either way unless you choose another.
@@ -25,8 +26,8 @@ and a name for the picture, which is an SVG file that any browser opens.
     2 of 8 loops are outside ±3.0 mm. 1 measurement is suspect. Nothing checks 3 dangling runs.
 
 That sentence is the verdict, and goes to standard error. The picture shows that the suspect is line
-9, from North Quay to Pier Root. With no file, the command reads standard input, and with no `--out`,
-it prints the picture.
+9, from North Quay to Pier Root. With no file, the command reads standard input, and with no
+`--out`, it prints the picture.
 
 The file needs a header with the columns `from`, `to` and `rise_m`. The rise is how much higher `to`
 is than `from`, in meters, with at most four decimals. Other columns are ignored unless an option
@@ -82,8 +83,8 @@ are empty without `--per-root-km`.
     ,dangling,,,0.005,7,Gauge > Staff
     1 of 2 loops is outside ±4.0 mm per root km. 2 measurements are suspect. Nothing checks 1 dangling run.
 
-The last line is the verdict, and isn't part of the sheet. A spreadsheet may take a route that begins
-with `=`, `+`, `-` or `@` for a formula, so import that column as text.
+The last line is the verdict, and isn't part of the sheet. A spreadsheet may take a route that
+begins with `=`, `+`, `-` or `@` for a formula, so import that column as text.
 
 ## A shorter list of suspects
 `--max-suspects N` lists at most the first N suspects, in the sheet and beside the chart. If any are
@@ -99,14 +100,14 @@ left out, the list ends with how many.
     ,dangling,,,,8,Pier > Gauge
     1 of 3 loops is outside ±3.0 mm. 3 measurements are suspect. Nothing checks 1 dangling run.
 
-A group is never split up, so the list stops at the first group that doesn't fit, even if a later one
-would. It can therefore have fewer than N, and has only the count if S1 alone has more than N. The
-chart still highlights and badges every suspect, and the verdict counts them all.
+A group is never split up, so the list stops at the first group that doesn't fit, even if a later
+one would. It can therefore have fewer than N, and has only the count if S1 alone has more than N.
+The chart still highlights and badges every suspect, and the verdict counts them all.
 
 ## What's proved, and what's only tested
 The proofs start from the measurements once they're read, so they can't notice a line that's misread
-or lost. They don't cover what the picture, the sheet and the verdict say, or that the command always
-finishes. A loop here is one of those that the command chooses and numbers.
+or lost. They don't cover what the picture, the sheet and the verdict say, or that the command
+always finishes. A loop here is one of those that the command chooses and numbers.
 
 These are proved for every survey:
 - Each loop's error is the exact sum of its measurements, with backward runs reversed, and its
@@ -125,8 +126,8 @@ These are proved for every survey:
 - The only file that's ever saved is one that was just checked for measurements, and passed. That
   the check knows a survey's header is only tested.
 
-These are checked each time the command is used. It's proved that it stops with a panic and no output
-rather than break one of them, but only tested that it never has to:
+These are checked each time the command is used. It's proved that it stops with a panic and no
+output rather than break one of them, but only tested that it never has to:
 - Each loop is closed and uses no run twice, and no loop can be made from the others.
 - The loop count is measurements minus marks plus separate networks. Counting the networks is only
   tested.
@@ -145,20 +146,21 @@ These are only tested:
 - The sheet adds up by hand, and agrees with the picture and the verdict.
 - The sheet and the picture write the shortened list and the number left out, and `--max-suspects`
   changes nothing else in them or in the verdict.
-- Each run, arrowhead, highlight, badge, name and error is in its place in the picture, nothing is off
-  the page, and the listed loops add up by hand. The tests read the SVG back, for the harbor and for
-  generated surveys of up to 20 lines.
+- Each run, arrowhead, highlight, badge, name and error is in its place in the picture, nothing is
+  off the page, and the listed loops add up by hand. The tests read the SVG back, for the harbor and
+  for generated surveys of up to 20 lines.
 - No label covers another label, a mark or an arrowhead, and a badge is on its run if there's room,
   in surveys of up to 70 lines. No leader, which is the thin line from a label to what it describes,
-  goes through a label, in up to 45. Runs keep clear of other marks and of the middles of repeats, in
-  up to about 130.
+  goes through a label, in up to 45. Runs keep clear of other marks and of the middles of repeats,
+  in up to about 130.
 
 `stet prove` checks the proofs, and `stet test --scripts` runs the tests, which include this page's
 examples. NOTES.md has the rules that a change to the program has to keep.
 
 ## The fine print
-**Saving.** `--out` never replaces a file of measurements, which is an ordinary file whose header has
-the columns `from`, `to` and `rise_m`, even if its later lines are bad. It replaces any other file.
+**Saving.** `--out` never replaces a file of measurements, which is an ordinary file whose header
+has the columns `from`, `to` and `rise_m`, even if its later lines are bad. It replaces any other
+file.
 
 **Exit codes.** The exit code is 0 if the output was made, even if loops fail. It's 1 for a mistake
 in the measurements, 2 for a wrong option, an unreadable file or an `--out` that's refused, and 3 if
